@@ -1,0 +1,57 @@
+// How the gym settles: corners that are too small dissolve one at a time, with a recount after
+// each.
+import ./gym { Gym, Minimum, is_smallest }
+import ./mascots { Mascot }
+
+pub type Ruling = close(Mascot) | reopen(Mascot) | set_minimum(Minimum)
+
+// Why the gym was counted.
+pub type Cause = opening | ruled(Ruling) | dissolved(Mascot)
+
+pub data Count { cause: Cause, gym: Gym }
+
+pub spec fn is_settled(gym: Gym) -> Bool {
+  every mascot in gym.open { gym.crowd(mascot) >= gym.minimum }
+}
+
+// Exactly one corner has gone since `before`. It was under the minimum, and it was the smallest.
+pub spec fn is_fair_recount(before: Gym, after: Count) -> Bool {
+  :dissolved(mascot) = after.cause else return false
+
+  before.open.has(mascot)
+    and before.crowd(mascot) < before.minimum
+    and is_smallest(before, mascot)
+    and identical(after.gym.roll, before.roll)
+    and after.gym.minimum == before.minimum
+    and every other: Mascot {
+      after.gym.open.has(other) == (before.open.has(other) and other != mascot)
+    }
+}
+
+// The opening or one ruling, and then each recount that it sets off.
+pub type Round { pub readonly counts: List<Count> }
+  claim @counts.size >= 1
+  claim every i in 1..@counts.size { is_fair_recount(@counts[i - 1].gym, @counts[i]) }
+  claim is_settled(@counts[@counts.size - 1].gym)
+
+pub fn Round.new(take first: Count) -> Round {
+  claim identical(result.counts[0], old first)
+  claim terminates
+
+  var gym = first.gym
+  var counts: List<Count> = [first]
+  while gym.smallest() is some(mascot) and gym.crowd(mascot) < gym.minimum {
+    invariant counts.size >= 1 and identical(counts[0], old first)
+    invariant identical(counts[counts.size - 1].gym, gym)
+    invariant every i in 1..counts.size { is_fair_recount(counts[i - 1].gym, counts[i]) }
+    decreases gym.open.size
+
+    gym = gym.without(mascot)
+    counts.push(Count { cause: :dissolved(mascot), gym })
+  }
+
+  Round { counts }
+}
+
+// The gym when nothing is left to dissolve.
+pub fn Round.outcome(self) -> read Gym { @counts[@counts.size - 1].gym }
