@@ -70,7 +70,8 @@ pub proof fn everyone_is_counted_once(gym: Gym) {
 
 proof fn places_add_up(places: [Place]) {
   claim Mascot.all.sum(mascot => places.count(place => place == :corner(mascot)))
-    + places.count(place => place == :bleachers) == places.size
+      + places.count(place => place == :bleachers)
+    == places.size
 
   if places.size > 0 { places_add_up(places[..places.size - 1]) }
 }

@@ -1,0 +1,68 @@
+// One attempt at a puzzle: the opening count, and a round for each ruling since.
+import ./counts { Count, Round, Ruling }
+import ./gym { Gym }
+import ./puzzle { Puzzle }
+import ./rulings { carry_out, is_carried_out, is_in_order }
+
+pub type Meeting { pub readonly puzzle: Puzzle, pub readonly rounds: List<Round> }
+  claim @rounds.size >= 1
+  claim every i in 1..@rounds.size { follows(@puzzle, @rounds[i - 1], @rounds[i]) }
+
+// A round begins with a ruling that was in order, made on the gym that the round before it left.
+spec fn follows(puzzle: Puzzle, earlier: Round, later: Round) -> Bool {
+  first = later.counts[0]
+  :ruled(ruling) = first.cause else return false
+
+  is_in_order(puzzle, earlier.outcome(), ruling)
+    and is_carried_out(ruling, earlier.outcome(), first.gym)
+}
+
+pub fn Meeting.new(take puzzle: Puzzle) -> Meeting {
+  opening = Round(Count { cause: :opening, gym: puzzle.opening_gym() })
+  Meeting { puzzle, rounds: [opening] }
+}
+
+pub fn Meeting.gym(self) -> read Gym { @rounds[@rounds.size - 1].outcome() }
+
+pub fn Meeting.rulings_made(self) -> Int { @rounds.size - 1 }
+
+pub fn Meeting.counts(self) -> List<Count> { @rounds.flat_map(round => round.counts) }
+
+pub fn Meeting.allows(self, ruling: Ruling) -> Bool { is_in_order(@puzzle, @gym(), ruling) }
+
+pub fn Meeting.is_won(self) -> Bool {
+  // The underdog never wins with a corner that should have dissolved, or while a rival is as big.
+  claim if result { @gym().crowd(@puzzle.underdog) >= @gym().minimum }
+  claim if result {
+    every rival in @gym().open {
+      rival == @puzzle.underdog or @gym().crowd(rival) < @gym().crowd(@puzzle.underdog)
+    }
+  }
+
+  @gym().is_led_by(@puzzle.underdog)
+}
+
+// Returns false, and costs nothing, if the ruling is out of order.
+pub fn Meeting.rule(edit self, ruling: Ruling) -> ignorable Bool {
+  claim result == old @allows(ruling)
+  claim if not result { identical(self, old self) }
+  claim if result {
+    @rulings_made() == old @rulings_made() + 1
+      and identical(@rounds[..@rounds.size - 1], (old @rounds)[..])
+      and @rounds[@rounds.size - 1].counts[0].cause == :ruled(ruling)
+  }
+
+  claim if old @is_won() { not result }
+  claim if ruling is :close(mascot) and @puzzle.principals_pick == mascot { not result }
+
+  if not @allows(ruling) { return false }
+  @rounds.push(Round(Count { cause: :ruled(ruling), gym: carry_out(ruling, @gym()) }))
+  true
+}
+
+// Takes back the last ruling, if there is one, with everything that it set off.
+pub fn Meeting.undo(edit self) {
+  claim identical(@rounds[..], (old @rounds)[..max(1, old @rounds.size - 1)])
+
+  if @rounds.size > 1 { @rounds.truncate(@rounds.size - 1) }
+}
