@@ -1,0 +1,45 @@
+import ./helpers { small_puzzle }
+import ./meeting { Meeting }
+import ./puzzle { Clique }
+
+test "the plan for the small puzzle is its one winning ruling" {
+  meeting = Meeting(small_puzzle())
+  expect shortest_plan(meeting.puzzle, meeting.gym()) == [:close(:sharks)]
+}
+
+test "a vote that's already won needs no rulings" {
+  var meeting = Meeting(small_puzzle())
+  meeting.rule(:close(:sharks))
+  expect shortest_plan(meeting.puzzle, meeting.gym()) == []
+}
+
+test "there's no plan against a majority that stays in the principal's corner" {
+  var puzzle = small_puzzle()
+  puzzle.cliques.push(Clique { name: "Staff", size: 14, ranking: [:tigers] })
+  expect shortest_plan(puzzle, Meeting(puzzle).gym()) is none
+}
+
+// Tries every sequence of rulings, with no memory of where it has been.
+fn can_win_within(meeting: Meeting, limit: Int) -> Bool {
+  if meeting.is_won() { return true }
+
+  limit > 0 and choices(meeting.puzzle, meeting.gym()).any(ruling => {
+    var next = meeting
+    next.rule(ruling)
+    can_win_within(next, limit - 1)
+  })
+}
+
+type Choice = Int where 0 <= it < 14
+
+test "from any position, the plan wins and nothing shorter does" (picks: List<Choice>) {
+  var meeting = Meeting(small_puzzle())
+  for pick in picks {
+    if choices(meeting.puzzle, meeting.gym()).get(pick) is some(ruling) { meeting.rule(ruling) }
+  }
+
+  plan = shortest_plan(meeting.puzzle, meeting.gym()) else panic("this puzzle can always be won")
+  if plan.size > 0 { expect not can_win_within(meeting, plan.size - 1) }
+  for ruling in plan { expect meeting.rule(ruling) }
+  expect meeting.is_won()
+}
