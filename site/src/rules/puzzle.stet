@@ -8,6 +8,17 @@ import ./roll { Roll, Student }
 pub data Clique { name: Text, size: Int, ranking: List<Mascot>, followers: List<List<Mascot>> = [] }
   where size >= 1
 
+pub fn Clique.new(
+  name: Str,
+  size: Int,
+  take ranking: List<Mascot>,
+  take followers: List<List<Mascot>> = [],
+) -> Clique {
+  Clique { name, size, ranking, followers }
+}
+
+pub fn Clique.headcount(self) -> Int { @size + @followers.size }
+
 pub data Puzzle {
   title: Text,
   story: Text,
@@ -22,8 +33,6 @@ pub data Puzzle {
   par: Int,
   cliques: List<Clique>,
 }
-
-pub fn Clique.headcount(self) -> Int { @size + @followers.size }
 
 // The mascots on the ballot, in alphabetical order.
 pub fn Puzzle.corners(self) -> List<Mascot> {

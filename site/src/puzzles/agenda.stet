@@ -1,0 +1,6 @@
+// The ten puzzles, in the order that they're played.
+import ../rules/puzzle { Puzzle }
+import ./finals
+import ./lessons
+
+pub const puzzles: List<Puzzle> = lessons.puzzles + finals.puzzles
