@@ -1,0 +1,40 @@
+.markings path {
+  fill: none;
+  stroke: #fffaf0;
+  stroke-width: 3;
+  opacity: 0.7;
+}
+
+.markings circle {
+  fill: #f8e5c2;
+  stroke: #fffaf0;
+  stroke-width: 4;
+}
+
+.markings text {
+  fill: #8a5a22;
+  font-weight: 800;
+  text-anchor: middle;
+}
+
+.caption { font-size: 12px; letter-spacing: 0.06em; }
+.minimum { font-size: 46px; }
+
+.mat > circle {
+  fill: var(--team);
+  fill-opacity: 0.24;
+  stroke: var(--team);
+  stroke-width: 4;
+  transition: fill 0.4s, stroke 0.4s, fill-opacity 0.4s;
+}
+
+.mat.shut > circle {
+  fill: #6f6252;
+  fill-opacity: 0.12;
+  stroke: #b39a73;
+  stroke-dasharray: 10 10;
+}
+
+.cone { stroke: var(--ink); stroke-width: 1.5; stroke-linejoin: round; }
+.bleachers { fill: #39426b; }
+.bench { fill: #8f9abf; }

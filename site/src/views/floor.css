@@ -1,0 +1,5 @@
+.floor {
+  display: block;
+  width: 100%;
+  border-radius: 6px;
+}
