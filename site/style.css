@@ -11,7 +11,15 @@
   --font-heading: Rockwell, "Rockwell Nova", "Roboto Slab", "DejaVu Serif", Georgia, serif;
 }
 
-body { background: #f7efe0; }
+body, .light { background: #f7efe0; }
+h1, h2 { font-family: var(--font-heading); }
+
+:where(button:not(.primary, .ghost, .plain, [role="tab"], table *)) {
+  border: 1px solid #2b223340;
+  background-color: white;
+}
+
+:where(button:not(.primary, .ghost, .plain, [role="tab"], table *)):where(:hover) { background-color: #fff3cf; }
 
 /* Whoever the underdog is, it wears pink. */
 [class*="team-"] { --team: #ec3f94; }
@@ -21,3 +29,16 @@ body { background: #f7efe0; }
 .team-tigers { --team: #f58a14; }
 .team-wolves { --team: #7a5cd6; }
 .team-none { --team: #8f9abf; }
+
+.masthead {
+  display: flex;
+  align-items: center;
+  gap: 6px 12px;
+  padding: 8px 16px;
+}
+
+.masthead h1 { margin: 0 auto 0 0; color: var(--wall); font-size: 1.35rem; }
+
+@media (prefers-reduced-motion: reduce) {
+  * { animation: none !important; transition: none !important; }
+}

@@ -55,3 +55,12 @@ pub fn Round.new(take first: Count) -> Round {
 
 // The gym when nothing is left to dissolve.
 pub fn Round.outcome(self) -> read Gym { @counts[@counts.size - 1].gym }
+
+// Whether a corner that's shut got that way by dissolving, and not by being closed.
+pub fn was_dissolved(counts: [Count], mascot: Mascot) -> Bool {
+  shutting = counts.last_where(count => {
+    count.cause == :dissolved(mascot) or count.cause == :ruled(:close(mascot))
+  })
+
+  shutting?.cause == :dissolved(mascot)
+}

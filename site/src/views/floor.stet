@@ -1,20 +1,26 @@
-// The gym from above.
-import ../layout/floor_plan { FloorPlan }
+// The gym from above, with its banners on the walls.
+import ../device
+import ../game { game }
+import ../layout/floor_plan { FloorPlan, bleachers_width }
 import ../layout/seating { spots_after }
-import ../rules/meeting { Meeting }
+import ./banners { Wall }
 import ./court { Court }
 import ./crowd { Crowd }
 
-pub view Floor(meeting: Meeting, plan: FloorPlan) {
-  live spots = spots_after(plan, meeting.counts())
+pub view Floor(game: game) {
+  live plan = FloorPlan(game.meeting.puzzle.corners(), device.is_narrow)
+  live spots = spots_after(@plan, game.counts)
 
-  <svg
-    class="floor"
-    viewBox="0 0 {plan.width()} {plan.height}"
-    role="img"
-    aria-label="The gym floor"
-  >
-    <Court plan={plan} gym={meeting.gym()}/>
-    <Crowd students={meeting.gym().roll.students} spots={@spots}/>
-  </svg>
+  <div class="gym">
+    <Wall game={game} plan={@plan} is_top={true}/>
+    <p class="seated" style.width="{100.0 * bleachers_width / @plan.width()}%">
+      <small>"Bleachers"</small>
+      <b>"{game.gym.heads(:bleachers)}"</b>
+    </p>
+    <svg viewBox="0 0 {@plan.width()} {@plan.height}" role="img" aria-label="The gym floor">
+      <Court plan={@plan} gym={game.gym}/>
+      <Crowd students={game.gym.roll.students} spots={@spots}/>
+    </svg>
+    <Wall game={game} plan={@plan} is_top={false}/>
+  </div>
 }

@@ -1,0 +1,68 @@
+// The state of the puzzle that's being played. The meeting settles a ruling all at once, and this
+// shows its counts one after another, so that the player can follow them.
+import ./rules/counts { Ruling }
+import ./rules/meeting { Meeting }
+import ./rules/puzzle { Puzzle }
+
+pub const walking_time = 1200ms
+const warning_time = 600ms
+
+pub helper game(puzzle: Puzzle) {
+  pub var meeting = Meeting(puzzle)
+  var shown_count = 1
+
+  live all_counts = @meeting.counts()
+  pub live counts = @all_counts[..@shown_count].list()
+  pub live gym = @counts[@shown_count - 1].gym
+
+  // The corner that dissolves at the next count.
+  pub live doomed = if @all_counts.get(@shown_count)?.cause is some(:dissolved(mascot)) {
+    some(mascot)
+  } else {
+    none
+  }
+
+  pub live is_counting = show_counts.running
+  pub live is_won = @meeting.is_won() and not @is_counting
+
+  task open_meeting {
+    if @doomed is not none { show_counts() }
+  }
+
+  action show_counts() {
+    restart if running
+
+    await sleep(walking_time)
+    while @shown_count < @all_counts.size {
+      await sleep(warning_time)
+      @shown_count += 1
+      await sleep(walking_time)
+    }
+  }
+
+  // No ruling is taken during a count, since it would apply to a gym that the player hasn't seen.
+  pub fn allows(ruling: Ruling) -> Bool { not @is_counting and @meeting.allows(ruling) }
+
+  pub fn rule(ruling: Ruling) {
+    if not allows(ruling) { return }
+
+    @meeting.rule(ruling)
+    @shown_count += 1
+    show_counts()
+  }
+
+  pub fn skip_to_outcome() {
+    show_counts.stop()
+    @shown_count = @all_counts.size
+  }
+
+  pub fn undo() {
+    @meeting.undo()
+    skip_to_outcome()
+  }
+
+  pub fn start_over() {
+    @meeting = Meeting(puzzle)
+    skip_to_outcome()
+  }
+}

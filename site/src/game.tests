@@ -1,0 +1,84 @@
+import test_tabs { css, wait }
+
+import ./playing { open_puzzle, rule, tallies, wait_for_count }
+
+with test_tabs
+
+test "closing a corner sends its crowd on, and reopening it is a second ruling" {
+  tab = open_puzzle(1)
+  expect tallies(tab) == "11 8 4 5 0"
+  rule(tab, "Close Bears")
+  expect tallies(tab) == "Closed 12 4 12 0"
+  rule(tab, "Reopen Bears")
+  expect tallies(tab) == "11 8 4 5 0" and tab.is_visible("2 made")
+}
+
+test "the crown goes to the biggest corner, and to nobody in a tie" {
+  tab = open_puzzle(1)
+  expect tab.count(css(".team-bears .tally svg")) == 1 and tab.count(css(".tally svg")) == 1
+  rule(tab, "Close Bears")
+  expect tab.count(css(".tally svg")) == 0
+}
+
+test "corners are seen to dissolve one at a time, with a warning and a recount for each" {
+  tab = open_puzzle(2)
+  tab.click("Set the minimum to 7")
+  expect tallies(tab) == "7 4 6 3 14 0" and tab.texts(css(".doomed h3")) == ["Tigers"]
+  expect tab.texts(css(".minimum")) == ["7"]
+  wait(2s)
+  expect tallies(tab) == "7 7 6 Dissolved 14 0" and tab.texts(css(".doomed h3")) == ["Sharks"]
+  wait_for_count()
+  expect tallies(tab) == "7 13 Dissolved Dissolved 14 0" and tab.count(css(".cone")) == 2
+}
+
+test "an undersized corner dissolves at the opening, at no cost to the player" {
+  tab = open_puzzle(5)
+  expect tallies(tab) == "18 7 Dissolved 9 6 0"
+  expect tab.is_visible("0 made") and tab.is_disabled("Undo")
+}
+
+test "a banner says how its corner was last shut" {
+  tab = open_puzzle(4)
+  expect tallies(tab) == "9 5 14 Closed 10 0"
+  rule(tab, "Set the minimum to 6")
+  expect tallies(tab) == "14 Dissolved 14 Closed 10 0"
+  rule(tab, "Set the minimum to 1")
+  rule(tab, "Reopen Geese")
+  rule(tab, "Close Geese")
+  expect tallies(tab) == "14 Closed 14 Closed 10 0"
+}
+
+test "a double click, or a press during a count, makes no second ruling" {
+  tab = open_puzzle(1)
+  tab.double_click(css(".team-bears button"))
+  expect tab.is_disabled("Close Tigers") and tab.is_disabled("Set the minimum to 5")
+  wait_for_count()
+  expect tallies(tab) == "Closed 12 4 12 0" and tab.is_visible("1 made")
+  expect not tab.is_disabled("Close Tigers")
+}
+
+test "undo in the middle of a count takes back the whole ruling" {
+  tab = open_puzzle(2)
+  tab.click("Set the minimum to 7")
+  wait(2s)
+  tab.click("Undo")
+  wait_for_count()
+  expect tallies(tab) == "7 4 6 3 14 0" and tab.texts(css(".minimum")) == ["2"]
+  expect tab.is_visible("0 made")
+}
+
+test "undo takes back one ruling, and starting over takes back all" {
+  tab = open_puzzle(1)
+  for corner in ["Snails", "Sharks", "Bears"] { rule(tab, "Close {corner}") }
+  expect tallies(tab) == "Closed Closed Closed 14 14"
+  tab.click("Undo")
+  expect tallies(tab) == "11 Closed Closed 7 10"
+  tab.click("Start over")
+  expect tallies(tab) == "11 8 4 5 0" and tab.is_visible("0 made")
+}
+
+test "the principal's pick can't be closed" {
+  tab = open_puzzle(8)
+  expect tab.is_disabled("Locked: the principal’s pick")
+  expect tab.is_visible("Close Tigers") and not tab.is_visible("Close Bears")
+}

@@ -1,0 +1,65 @@
+.wall {
+  display: grid;
+  grid-template-columns: repeat(3, minmax(0, 1fr));
+  gap: 8px;
+}
+
+.banner {
+  display: grid;
+  grid-template: "portrait name button" auto "portrait tally button" auto / auto minmax(0, 1fr) auto;
+  align-items: center;
+  column-gap: 8px;
+  padding: 6px 8px;
+  border-radius: 8px;
+  background: color-mix(in srgb, var(--team) 14%, white);
+  box-shadow: inset 0 0 0 3px var(--team);
+  color: var(--ink);
+  transition: background 0.3s, box-shadow 0.3s;
+}
+
+.portrait { grid-area: portrait; width: 46px; height: 46px; transition: filter 0.3s, opacity 0.3s; }
+h3 { grid-area: name; margin: 0; font-size: 0.9rem; line-height: 1.2; }
+
+.tally {
+  grid-area: tally;
+  display: flex;
+  align-items: center;
+  gap: 6px;
+  height: 1.7rem;
+  margin: 0;
+}
+
+.tally b { font-size: 1.6rem; font-weight: 800; line-height: 1; }
+.tally small { color: inherit; font-size: 0.8rem; }
+.tally :global(svg) { width: 20px; height: 20px; fill: var(--gold); }
+
+button { grid-area: button; padding-inline: 10px; font-weight: 600; }
+button.protected { gap: 4px; padding-inline: 4px; border-color: transparent; background: none; box-shadow: none; opacity: 1; }
+
+.shut { background: #39426b; box-shadow: none; color: #d5dbf2; }
+.shut h3 { color: inherit; }
+.shut .portrait { filter: grayscale(0.8); opacity: 0.7; }
+
+.doomed { animation: wobble 0.3s ease-in-out infinite alternate; }
+.doomed b { color: #c2182b; }
+
+@keyframes wobble {
+  from { rotate: -1.2deg; }
+  to { rotate: 1.2deg; }
+}
+
+@container gym (max-width: 800px) {
+  .wall { gap: 5px; }
+
+  .banner {
+    grid-template: "portrait name" auto "portrait tally" auto "button button" auto / auto minmax(0, 1fr);
+    column-gap: 4px;
+    padding: 6px;
+  }
+
+  .portrait { width: clamp(26px, 6.5cqi, 46px); height: auto; }
+  h3 { font-family: var(--font-sans); font-size: clamp(0.72rem, 2.2cqi, 0.9rem); }
+  .tally { gap: 3px; }
+  .tally small { font-size: clamp(0.68rem, 2cqi, 0.8rem); }
+  button { margin-top: 2px; padding-inline: 0; }
+}

@@ -1,0 +1,65 @@
+// The banners on the walls. Each has a corner's head count, and the button that closes or reopens
+// it.
+import icons { Icon }
+
+import ../game { game }
+import ../layout/floor_plan { FloorPlan }
+import ../rules/counts { Ruling, was_dissolved }
+import ../rules/mascots { Mascot }
+import ./portrait { Portrait }
+
+pub view Wall(game: game, plan: FloorPlan, is_top: Bool) {
+  <div class="wall" style.width="{100.0 * plan.court_width / plan.width()}%">
+    for mascot in plan.corners if plan.berth(mascot).is_top == is_top {
+      <Banner game={game} mascot={mascot} column={plan.berth(mascot).column}/>
+    }
+  </div>
+}
+
+view Banner(game: game, mascot: Mascot, column: Int) {
+  live is_open = game.gym.open.has(mascot)
+
+  <section
+    class="banner team-{mascot.name}"
+    class.shut={not @is_open}
+    class.doomed={game.doomed == mascot}
+    style.grid-column="{column + 1}"
+    aria-label={mascot.title}
+  >
+    <Portrait mascot={mascot} class="portrait"/>
+    <h3>{mascot.title}</h3>
+    if @is_open {
+      <p class="tally">
+        <b>"{game.gym.crowd(mascot)}"</b>
+        if game.gym.is_led_by(mascot) {
+          <Icon name={icons.crown} role="img" aria-label="in the lead"/>
+        }
+      </p>
+    } else {
+      <p class="tally">
+        <small>
+          if was_dissolved(game.counts, mascot) { "Dissolved" } else { "Closed" }
+        </small>
+      </p>
+    }
+    <RulingButton game={game} mascot={mascot} is_open={@is_open}/>
+  </section>
+}
+
+// The button is never truly disabled, so that it keeps the keyboard's focus through a count.
+view RulingButton(game: game, mascot: Mascot, is_open: Bool) {
+  live ruling = if is_open { Ruling.close(mascot) } else { Ruling.reopen(mascot) }
+  live verb = if is_open { "Close" } else { "Reopen" }
+  live is_protected = is_open and game.meeting.puzzle.principals_pick == mascot
+
+  <button
+    class.protected={@is_protected}
+    aria-label={
+      if @is_protected { "Locked: the principal’s pick" } else { "{@verb} {mascot.title}" }
+    }
+    aria-disabled={not game.allows(@ruling)}
+    on.click={game.rule(@ruling)}
+  >
+    if @is_protected { <Icon name={icons.lock}/> "Locked" } else { {@verb} }
+  </button>
+}

@@ -1,0 +1,34 @@
+.desk {
+  display: flex;
+  flex-wrap: wrap;
+  align-items: center;
+  justify-content: space-between;
+  gap: 10px 16px;
+}
+
+.minimums {
+  display: grid;
+  flex: 1 1 28rem;
+  grid-template-columns: auto repeat(12, minmax(0, 1fr));
+  align-items: center;
+  gap: 3px;
+  max-width: 36rem;
+}
+
+.minimums b { margin-right: 6px; }
+.minimums button { min-width: 0; padding-inline: 0; font-weight: 700; }
+
+.minimums button[aria-pressed="true"] {
+  border-color: var(--wall);
+  background: var(--wall);
+  color: white;
+  opacity: 1;
+}
+
+.tools { display: flex; gap: 6px; }
+
+@media (max-width: 600px) {
+  .minimums { grid-template-columns: auto repeat(6, minmax(0, 1fr)); gap: 4px; }
+  .minimums b { grid-row: span 2; }
+  .tools, .tools button { flex: 1; }
+}

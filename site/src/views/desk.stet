@@ -1,0 +1,38 @@
+// The chair's desk, with the controls that don't belong to any one corner.
+import icons { Icon }
+
+import ../game { game }
+import ../rules/gym { highest_minimum }
+
+pub view Desk(game: game) {
+  live has_ruled = game.meeting.rulings_made() > 0
+
+  <div class="desk">
+    <MinimumPicker game={game}/>
+    <div class="tools">
+      <button disabled={not @has_ruled} on.click={game.undo()}>
+        <Icon name={icons.undo_2}/>"Undo"
+      </button>
+      <button disabled={not @has_ruled} on.click={game.start_over()}>
+        <Icon name={icons.rotate_ccw}/>"Start over"
+      </button>
+    </div>
+  </div>
+}
+
+// Any minimum is one press away, since a slider or a stepper would make a ruling at each notch.
+view MinimumPicker(game: game) {
+  <div class="minimums" role="group" aria-label="Minimum">
+    <b>"Minimum"</b>
+    for minimum in 1..=highest_minimum {
+      <button
+        aria-label="Set the minimum to {minimum}"
+        aria-pressed={minimum == game.gym.minimum}
+        aria-disabled={not game.allows(:set_minimum(minimum))}
+        on.click={game.rule(:set_minimum(minimum))}
+      >
+        "{minimum}"
+      </button>
+    }
+  </div>
+}

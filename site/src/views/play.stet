@@ -1,0 +1,35 @@
+// The screen on which a puzzle is played.
+import ../game { game }
+import ../rules/puzzle { Puzzle }
+import ./desk { Desk }
+import ./floor { Floor }
+import ./portrait { Portrait }
+
+pub view Play(puzzle: Puzzle) {
+  live session = game(puzzle)
+
+  <main>
+    <Brief puzzle={puzzle} rulings_made={@session.meeting.rulings_made()}/>
+    <div class="stage">
+      <div class="walls"><Floor game={@session}/></div>
+      <Desk game={@session}/>
+    </div>
+  </main>
+}
+
+view Brief(puzzle: Puzzle, rulings_made: Int) {
+  <section class="brief">
+    <Portrait mascot={puzzle.underdog} class="underdog"/>
+    <hgroup>
+      <p>{puzzle.title}</p>
+      <h2>"Elect the {puzzle.underdog.title}"</h2>
+    </hgroup>
+    <p class="story">{puzzle.story}</p>
+    <p class="score">
+      <span>
+        "Give them the biggest crowd in " <b>{puzzle.par.with_noun("ruling", "rulings")}</b>
+      </span>
+      <span class="made" class.over={rulings_made > puzzle.par}>"{rulings_made} made"</span>
+    </p>
+  </section>
+}
