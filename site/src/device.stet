@@ -11,3 +11,5 @@ task watch_width {
     @is_narrow = Window.matches_media(narrow_screen)
   }
 }
+
+pub fn prefers_stillness() -> Bool { Window.matches_media("(prefers-reduced-motion: reduce)") }

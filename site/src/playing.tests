@@ -20,3 +20,18 @@ pub fn rule(tab: BrowserTab, button: Str) {
 pub fn tallies(tab: BrowserTab) -> Text {
   (tab.texts(css(".tally")) + tab.texts(css(".seated b"))).join(" ")
 }
+
+// How many students are drawn in each sixth of a wide court, reading along the top wall and then
+// along the bottom one, and last how many are on the bleachers.
+pub fn drawn_crowds(tab: BrowserTab) -> List<Int> {
+  var crowds = List.filled(7, 0)
+  for student in 1..=tab.count(css(".student")) {
+    transform = tab.attribute(css(".student:nth-of-type({student})"), "transform") else ""
+    numbers = transform.replace("translate(", "").replace(")", "").split(' ').list()
+    [x, y] = numbers.filter_map(number => number.to_float()) else panic("a student has no spot")
+    column = (x / 300.0).floor().to_int_clamped(0, 3)
+    crowds[if column == 3 { 6 } else if y < 235.0 { column } else { column + 3 }] += 1
+  }
+
+  crowds
+}

@@ -3,13 +3,14 @@ import ../device
 import ../game { game }
 import ../layout/floor_plan { FloorPlan, bleachers_width }
 import ../layout/seating { spots_after }
+import ../walk { walk }
 import ./banners { Wall }
 import ./court { Court }
 import ./crowd { Crowd }
 
 pub view Floor(game: game) {
   live plan = FloorPlan(game.meeting.puzzle.corners(), device.is_narrow)
-  live spots = spots_after(@plan, game.counts)
+  live students = walk(@plan, spots_after(@plan, game.counts))
 
   <div class="gym">
     <Wall game={game} plan={@plan} is_top={true}/>
@@ -19,7 +20,7 @@ pub view Floor(game: game) {
     </p>
     <svg viewBox="0 0 {@plan.width()} {@plan.height}" role="img" aria-label="The gym floor">
       <Court plan={@plan} gym={game.gym}/>
-      <Crowd students={game.gym.roll.students} spots={@spots}/>
+      <g><Crowd students={game.gym.roll.students} spots={@students.spots}/></g>
     </svg>
     <Wall game={game} plan={@plan} is_top={false}/>
   </div>
