@@ -35,3 +35,5 @@ pub fn drawn_crowds(tab: BrowserTab) -> List<Int> {
 
   crowds
 }
+
+pub fn announcement(tab: BrowserTab) -> Text { tab.texts(css(".announcer p")).join("") }

@@ -1,6 +1,7 @@
 // The screen on which a puzzle is played.
 import ../game { game }
 import ../rules/puzzle { Puzzle }
+import ./announcer { Announcer }
 import ./desk { Desk }
 import ./floor { Floor }
 import ./portrait { Portrait }
@@ -11,7 +12,10 @@ pub view Play(puzzle: Puzzle) {
   <main>
     <Brief puzzle={puzzle} rulings_made={@session.meeting.rulings_made()}/>
     <div class="stage">
-      <div class="walls"><Floor game={@session}/></div>
+      <div class="walls">
+        <Floor game={@session}/>
+        <Announcer game={@session}/>
+      </div>
       <Desk game={@session}/>
     </div>
   </main>

@@ -1,0 +1,66 @@
+// Puts each count into words.
+import ./rules/counts { Count, Ruling }
+import ./rules/gym { Gym }
+import ./rules/mascots { Mascot }
+import ./rules/migrations { Migration, migrations }
+import ./rules/roll { Place }
+
+// What happened at a count, and what came of it.
+pub data Minute { event: Text, effect: Text, is_ruling: Bool = false }
+
+pub fn minutes_of(counts: [Count]) -> List<Minute> {
+  List.filled_by(counts.size, i => minute_of(counts[max(0, i - 1)].gym, counts[i]))
+}
+
+fn minute_of(before: Gym, count: Count) -> Minute {
+  moves = migrations(before, count.gym)
+  match count.cause {
+    :opening => Minute {
+      event: "The meeting opens.",
+      effect: "{before.places.size} students pick their corners, and a corner needs {before.minimum}.",
+    }
+    :ruled(ruling) => Minute {
+      event: "You {ruling_words(ruling)}.",
+      effect: if ruling is :reopen(_) { arrivals(moves) } else { departures(moves) },
+      is_ruling: true,
+    }
+    :dissolved(mascot) => Minute { event: dissolving(before, mascot), effect: departures(moves) }
+  }
+}
+
+pub fn ruling_words(ruling: Ruling) -> Text {
+  match ruling {
+    :close(mascot) => "close the {mascot.title}"
+    :reopen(mascot) => "reopen the {mascot.title}"
+    :set_minimum(minimum) => "set the minimum to {minimum}"
+  }
+}
+
+pub fn place_words(place: Place) -> Text {
+  if place is :corner(mascot) { "the {mascot.title}" } else { "the bleachers" }
+}
+
+fn dissolving(gym: Gym, mascot: Mascot) -> Text {
+  crowd = gym.crowd(mascot)
+  is_tied = gym.open.count(other => gym.crowd(other) == crowd) > 1
+  tie_break = if is_tied { " Ties go in alphabetical order." } else { "" }
+  "The {mascot.title} dissolve, with {crowd} of the {gym.minimum} they need.{tie_break}"
+}
+
+fn departures(moves: [Migration]) -> Text {
+  if moves.is_empty() { return "Nobody moves." }
+
+  "Off they go: {listed(moves.map(move => "{move.students} to {place_words(move.to)}"))}."
+}
+
+fn arrivals(moves: [Migration]) -> Text {
+  if moves.is_empty() { return "Nobody comes." }
+
+  "Here they come: {listed(moves.map(move => "{move.students} from {place_words(move.from)}"))}."
+}
+
+fn listed(parts: [Text]) -> Text {
+  if parts.size < 2 { return parts.join("") }
+
+  "{parts[..parts.size - 1].join(", ")} and {parts[parts.size - 1]}"
+}
