@@ -11,7 +11,7 @@
   --font-heading: Rockwell, "Rockwell Nova", "Roboto Slab", "DejaVu Serif", Georgia, serif;
 }
 
-body, .light { background: #f7efe0; }
+html, body, .light { background: #f7efe0; }
 h1, h2 { font-family: var(--font-heading); }
 
 :where(button:not(.primary, .ghost, .plain, [role="tab"], table *)) {

@@ -11,6 +11,9 @@ pub helper game(puzzle: Puzzle) {
   pub var meeting = Meeting(puzzle)
   var shown_count = 1
 
+  // The clique that the pointer is on, in the gym or in the table.
+  pub var spotlight: Int? = none
+
   live all_counts = @meeting.counts()
   pub live counts = @all_counts[..@shown_count].list()
   pub live gym = @counts[@shown_count - 1].gym
@@ -50,6 +53,8 @@ pub helper game(puzzle: Puzzle) {
     @shown_count += 1
     show_counts()
   }
+
+  pub fn shine_on(clique: Int?) { @spotlight = clique }
 
   pub fn skip_to_outcome() {
     show_counts.stop()

@@ -10,3 +10,6 @@
   stroke-dasharray: 0.1 5;
   stroke-linecap: round;
 }
+
+.halo { fill: transparent; transition: fill 0.15s; }
+.spotlit .halo { fill: #fffbe0; stroke: var(--gold); stroke-width: 3; }

@@ -1,4 +1,5 @@
 // The students. Each wears the color of their own first choice, wherever they end up.
+import ../game { game }
 import ../layout/point { Point }
 import ../rules/roll { Student }
 
@@ -15,14 +16,24 @@ const hairstyles: List<Literal> = [
   "M-8 -9a8 8 0 0 1 5 -7.5a3.5 3.5 0 1 1 6 0a8 8 0 0 1 5 7.5q-8 -7 -16 0z",
 ]
 
-pub view Crowd(students: [Student], spots: [Point]) {
-  for i, student in students key i {
+pub view Crowd(game: game, spots: [Point]) {
+  live students = game.gym.roll.students
+  live cliques = game.meeting.puzzle.clique_numbers()
+
+  for i, student in @students key i {
     if student.friend is some(friend) {
       <path class="tether" d="M{spots[i].svg()}L{spots[friend].svg()}"/>
     }
   }
-  for i, student in students key i {
-    <g class="student" transform="translate({spots[i].svg()})">
+  for i, student in @students key i {
+    <g
+      class="student"
+      class.spotlit={game.spotlight == @cliques[i]}
+      transform="translate({spots[i].svg()})"
+      on.pointerenter={game.shine_on(@cliques[i])}
+      on.pointerleave={game.shine_on(none)}
+    >
+      <circle class="halo" r="19"/>
       <Figure student={student} look={i}/>
     </g>
   }
@@ -30,7 +41,7 @@ pub view Crowd(students: [Student], spots: [Point]) {
 
 // `look` picks the skin and the hair. Those lists have lengths with no common factor, so no two
 // students look the same.
-pub view Figure(student: Student, look: Int) {
+view Figure(student: Student, look: Int) {
   <ellipse class="shadow" cy="15" rx="11" ry="3.5"/>
   <path
     class="shirt team-{student.ranking.first()?.name else "none"}"

@@ -20,7 +20,7 @@ pub view Floor(game: game) {
     </p>
     <svg viewBox="0 0 {@plan.width()} {@plan.height}" role="img" aria-label="The gym floor">
       <Court plan={@plan} gym={game.gym}/>
-      <g><Crowd students={game.gym.roll.students} spots={@students.spots}/></g>
+      <g><Crowd game={game} spots={@students.spots}/></g>
     </svg>
     <Wall game={game} plan={@plan} is_top={false}/>
   </div>

@@ -4,6 +4,7 @@ import ../rules/puzzle { Puzzle }
 import ./announcer { Announcer }
 import ./desk { Desk }
 import ./floor { Floor }
+import ./papers { Papers }
 import ./portrait { Portrait }
 
 pub view Play(puzzle: Puzzle) {
@@ -18,6 +19,7 @@ pub view Play(puzzle: Puzzle) {
       </div>
       <Desk game={@session}/>
     </div>
+    <Papers game={@session}/>
   </main>
 }
 

@@ -1,0 +1,41 @@
+// The chair's papers, beside the gym.
+import widgets/tabs
+
+import ../game { game }
+import ../minutes { Minute, minutes_of }
+import ./cliques { Cliques }
+
+table Paper | label: Str {
+  cliques   | "Who wants what"
+  minutes   | "Minutes"
+}
+
+pub view Papers(game: game) {
+  var paper = Paper.cliques
+
+  <section class="papers">
+    <tabs.Tabs
+      id="papers"
+      aria-label="Papers"
+      items={Paper.all}
+      selected={@paper}
+      on.select={@paper = value}
+    >
+      view label(tab) { {tab.label} }
+    </tabs.Tabs>
+    <tabs.Panel id="papers" class="sheet">
+      match @paper {
+        :cliques => <Cliques game={game}/>
+        :minutes => <Minutes minutes={minutes_of(game.counts)}/>
+      }
+    </tabs.Panel>
+  </section>
+}
+
+view Minutes(minutes: [Minute]) {
+  <ol class="minutes" follow={minutes.size} tabindex="0" aria-label="The minutes">
+    for i, minute in minutes key i {
+      <li class.ruling={minute.is_ruling}><b>{minute.event}</b> " {minute.effect}"</li>
+    }
+  </ol>
+}

@@ -1,0 +1,48 @@
+import test_tabs { BrowserTab, css, role }
+
+import ../playing { open_puzzle, rule }
+
+with test_tabs
+
+fn ranking_in(tab: BrowserTab, row: Int) -> List<Text> {
+  tab.texts(css("tbody tr:nth-child({row}) .ranking li"))
+}
+
+test "the table has each clique's votes, with its followers counted in" {
+  tab = open_puzzle(3)
+  expect tab.texts(css(".votes b")) == ["8", "4", "5", "3", "6", "7", "3"]
+  expect tab.texts(css(".votes small")) == ["2", "3", "1", "6"]
+}
+
+test "a ranked list shows what's shut, and where its clique is" {
+  tab = open_puzzle(3)
+  expect ranking_in(tab, 1) == ["Bears (here)", "Wolves", "Dragons"]
+  rule(tab, "Close Bears")
+  expect ranking_in(tab, 1) == ["Bears (shut)", "Wolves (here)", "Dragons"]
+  expect ranking_in(tab, 2) == ["Bears (shut)", "Bleachers (here)"]
+  expect ranking_in(tab, 3) == ["Dragons (here)", "Sloths", "Wolves"]
+}
+
+test "pointing at a clique picks out its students, and the other way round" {
+  tab = open_puzzle(3)
+  tab.click("Votes")
+  tab.hover(css("tbody tr", showing: "Zoe’s crew"))
+  expect tab.count(css(".student.spotlit")) == 7 and tab.count(css(".student.spotlit .heart")) == 6
+  tab.hover(css(".student:nth-of-type(9)"))
+  expect tab.has_text(css("tr.spotlit"), "Wrestlers") and tab.count(css(".student.spotlit")) == 4
+  tab.hover(css("h1"))
+  expect tab.count(css(".spotlit")) == 0
+}
+
+test "the minutes record every count, and forget a ruling that's undone" {
+  tab = open_puzzle(2)
+  rule(tab, "Set the minimum to 4")
+  rule(tab, "Close Wolves")
+  tab.click("Undo")
+  tab.click(role(:tab, "Minutes"))
+  expect tab.texts(css(".minutes b")) == [
+    "The meeting opens.",
+    "You set the minimum to 4.",
+    "The Tigers dissolve, with 3 of the 4 they need.",
+  ]
+}
