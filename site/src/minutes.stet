@@ -36,7 +36,11 @@ pub fn ruling_words(ruling: Ruling) -> Text {
   }
 }
 
-pub fn place_words(place: Place) -> Text {
+pub fn place_title(place: Place) -> Text {
+  if place is :corner(mascot) { mascot.title } else { "Bleachers" }
+}
+
+fn place_words(place: Place) -> Text {
   if place is :corner(mascot) { "the {mascot.title}" } else { "the bleachers" }
 }
 

@@ -4,7 +4,7 @@ import icons { Icon }
 import extra/data_table
 
 import ../game { game }
-import ../minutes { place_words }
+import ../minutes { place_title }
 import ../rules/gym { Gym }
 import ../rules/puzzle { Puzzle }
 import ../rules/roll { Place }
@@ -24,7 +24,7 @@ fn rows_of(puzzle: Puzzle, gym: Gym) -> List<Row> {
     number,
     name: puzzle.cliques[number].name,
     votes: puzzle.cliques[number].headcount(),
-    place: place_words(clique_place(puzzle, gym, number)),
+    place: place_title(clique_place(puzzle, gym, number)),
   })
 }
 

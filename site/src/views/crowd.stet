@@ -1,6 +1,7 @@
 // The students. Each wears the color of their own first choice, wherever they end up.
 import ../game { game }
 import ../layout/point { Point }
+import ../names { introduce }
 import ../rules/roll { Student }
 
 const skin_tones: List<Literal> = ["#f6d2b0", "#8d5a3b", "#e3b184", "#5e3a26", "#c68a5c"]
@@ -30,6 +31,7 @@ pub view Crowd(game: game, spots: [Point]) {
       class="student"
       class.spotlit={game.spotlight == @cliques[i]}
       transform="translate({spots[i].svg()})"
+      data-tip={introduce(i, student)}
       on.pointerenter={game.shine_on(@cliques[i])}
       on.pointerleave={game.shine_on(none)}
     >

@@ -4,9 +4,11 @@ import widgets/tabs
 import ../game { game }
 import ../minutes { Minute, minutes_of }
 import ./cliques { Cliques }
+import ./students { Students }
 
 table Paper | label: Str {
   cliques   | "Who wants what"
+  students  | "Students"
   minutes   | "Minutes"
 }
 
@@ -26,6 +28,7 @@ pub view Papers(game: game) {
     <tabs.Panel id="papers" class="sheet">
       match @paper {
         :cliques => <Cliques game={game}/>
+        :students => <Students game={game}/>
         :minutes => <Minutes minutes={minutes_of(game.counts)}/>
       }
     </tabs.Panel>

@@ -46,3 +46,22 @@ test "the minutes record every count, and forget a ruling that's undone" {
     "The Tigers dissolve, with 3 of the 4 they need.",
   ]
 }
+
+test "the roll shows that a follower goes with their friend, whatever their own list says" {
+  tab = open_puzzle(3)
+  rule(tab, "Close Wolves")
+  tab.click(role(:tab, "Students"))
+  rows = tab.texts(css("tbody tr"))
+  expect rows.size == 36
+  expect rows[26] == "Zoe Wolves (shut) Sloths (here) Tigers Sloths"
+  expect rows[27] == "Bao with Zoe Bears Tigers Sloths"
+  expect rows[28] == "Cleo with Bao Tigers Dragons Sloths"
+}
+
+test "a student in the gym says what they want" {
+  tab = open_puzzle(3)
+  expect tab.attribute(css(".student:nth-of-type(27)"), "data-tip")
+    == "Zoe wants Wolves, then Sloths, then Tigers."
+  expect tab.attribute(css(".student:nth-of-type(28)"), "data-tip")
+    == "Bao wants Bears, then Tigers, but sticks with Zoe."
+}

@@ -1,0 +1,57 @@
+// The whole roll, with each student's own list and the friend that they stick with.
+import fields
+import extra/data_table
+
+import ../game { game }
+import ../minutes { place_title }
+import ../names { name_of }
+import ../rules/gym { Gym }
+import ./ranking { Ranking }
+
+data Row { position: Int, name: Text, friend: Text, place: Text }
+Row is fields.Fields
+
+fn rows_of(gym: Gym) -> List<Row> {
+  List.filled_by(gym.places.size, position => Row {
+    position,
+    name: name_of(position),
+    friend: gym.roll.students[position].friend.map(friend => name_of(friend)) else "",
+    place: place_title(gym.places[position]),
+  })
+}
+
+pub view Students(game: game) {
+  live columns = [
+    data_table.column("name", "Student"),
+    data_table.column("position", "Own list", sortable: false),
+    data_table.column("place", "Where"),
+  ]
+  live table = data_table.table(
+    rows_of(game.gym),
+    row => row.name,
+    @columns,
+    query: data_table.Query { page_size: 50 },
+  )
+
+  <data_table.Table table={@table} label="Students" cards={false} class="ballots">
+    view cell(row, field) {
+      match field {
+        "name" => <span class="who">
+          {row.name} if row.friend != "" { <small>"with {row.friend}"</small> }
+        </span>
+        "place" => "{row.place}"
+        else => <OwnList gym={game.gym} position={row.position}/>
+      }
+    }
+  </data_table.Table>
+}
+
+view OwnList(gym: Gym, position: Int) {
+  live student = gym.roll.students[position]
+
+  <Ranking
+    ranking={@student.ranking}
+    gym={gym}
+    place={if @student.friend is none { some(gym.places[position]) } else { none }}
+  />
+}
