@@ -2,6 +2,7 @@
 // shows its counts one after another, so that the player can follow them.
 import ./rules/counts { Ruling }
 import ./rules/meeting { Meeting }
+import ./rules/migrations { Migration, first_wave }
 import ./rules/puzzle { Puzzle }
 
 pub const walking_time = 1200ms
@@ -13,6 +14,9 @@ pub helper game(puzzle: Puzzle) {
 
   // The clique that the pointer is on, in the gym or in the table.
   pub var spotlight: Int? = none
+
+  // The ruling whose button has the pointer or the focus.
+  var considered: Ruling? = none
 
   live all_counts = @meeting.counts()
   pub live counts = @all_counts[..@shown_count].list()
@@ -27,6 +31,12 @@ pub helper game(puzzle: Puzzle) {
 
   pub live is_counting = show_counts.running
   pub live is_won = @meeting.is_won() and not @is_counting
+
+  pub live forecast: List<Migration> = if @considered is some(ruling) and allows(ruling) {
+    first_wave(@gym, ruling)
+  } else {
+    []
+  }
 
   task open_meeting {
     if @doomed is not none { show_counts() }
@@ -50,9 +60,12 @@ pub helper game(puzzle: Puzzle) {
     if not allows(ruling) { return }
 
     @meeting.rule(ruling)
+    @considered = none
     @shown_count += 1
     show_counts()
   }
+
+  pub fn consider(ruling: Ruling?) { @considered = ruling }
 
   pub fn shine_on(clique: Int?) { @spotlight = clique }
 

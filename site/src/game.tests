@@ -79,6 +79,6 @@ test "undo takes back one ruling, and starting over takes back all" {
 
 test "the principal's pick can't be closed" {
   tab = open_puzzle(8)
-  expect tab.is_disabled("Locked: the principal’s pick")
+  expect tab.has_text(css(".banner.team-bears"), "Locked")
   expect tab.is_visible("Close Tigers") and not tab.is_visible("Close Bears")
 }

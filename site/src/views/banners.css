@@ -33,8 +33,8 @@ h3 { grid-area: name; margin: 0; font-size: 0.9rem; line-height: 1.2; }
 .tally small { color: inherit; font-size: 0.8rem; }
 .tally :global(svg) { width: 20px; height: 20px; fill: var(--gold); }
 
-button { grid-area: button; padding-inline: 10px; font-weight: 600; }
-button.protected { gap: 4px; padding-inline: 4px; border-color: transparent; background: none; box-shadow: none; opacity: 1; }
+.control { grid-area: button; padding-inline: 10px; font-weight: 600; }
+.locked { display: flex; align-items: center; justify-content: center; gap: 4px; min-height: 2rem; margin: 0; padding-inline: 4px; font-size: 0.85rem; }
 
 .shut { background: #39426b; box-shadow: none; color: #d5dbf2; }
 .shut h3 { color: inherit; }
@@ -61,5 +61,5 @@ button.protected { gap: 4px; padding-inline: 4px; border-color: transparent; bac
   h3 { font-family: var(--font-sans); font-size: clamp(0.72rem, 2.2cqi, 0.9rem); }
   .tally { gap: 3px; }
   .tally small { font-size: clamp(0.68rem, 2cqi, 0.8rem); }
-  button { margin-top: 2px; padding-inline: 0; }
+  .control { margin-top: 2px; padding-inline: 0; }
 }

@@ -7,6 +7,7 @@ import ../layout/floor_plan { FloorPlan }
 import ../rules/counts { Ruling, was_dissolved }
 import ../rules/mascots { Mascot }
 import ./portrait { Portrait }
+import ./ruling_button { RulingButton }
 
 pub view Wall(game: game, plan: FloorPlan, is_top: Bool) {
   <div class="wall" style.width="{100.0 * plan.court_width / plan.width()}%">
@@ -42,24 +43,22 @@ view Banner(game: game, mascot: Mascot, column: Int) {
         </small>
       </p>
     }
-    <RulingButton game={game} mascot={mascot} is_open={@is_open}/>
+    <CornerButton game={game} mascot={mascot} is_open={@is_open}/>
   </section>
 }
 
-// The button is never truly disabled, so that it keeps the keyboard's focus through a count.
-view RulingButton(game: game, mascot: Mascot, is_open: Bool) {
+view CornerButton(game: game, mascot: Mascot, is_open: Bool) {
   live ruling = if is_open { Ruling.close(mascot) } else { Ruling.reopen(mascot) }
   live verb = if is_open { "Close" } else { "Reopen" }
-  live is_protected = is_open and game.meeting.puzzle.principals_pick == mascot
 
-  <button
-    class.protected={@is_protected}
-    aria-label={
-      if @is_protected { "Locked: the principal’s pick" } else { "{@verb} {mascot.title}" }
-    }
-    aria-disabled={not game.allows(@ruling)}
-    on.click={game.rule(@ruling)}
-  >
-    if @is_protected { <Icon name={icons.lock}/> "Locked" } else { {@verb} }
-  </button>
+  if is_open and game.meeting.puzzle.principals_pick == mascot {
+    <p class="control locked" data-tip="The principal’s pick can’t be closed, but it can dissolve.">
+      <Icon name={icons.lock}/>
+      "Locked"
+    </p>
+  } else {
+    <RulingButton game={game} ruling={@ruling} class="control" aria-label="{@verb} {mascot.title}">
+      {@verb}
+    </RulingButton>
+  }
 }

@@ -16,9 +16,9 @@
 }
 
 .minimums b { margin-right: 6px; }
-.minimums button { min-width: 0; padding-inline: 0; font-weight: 700; }
+.minimum-choice { min-width: 0; padding-inline: 0; font-weight: 700; }
 
-.minimums button[aria-pressed="true"] {
+.minimum-choice[aria-pressed="true"] {
   border-color: var(--wall);
   background: var(--wall);
   color: white;

@@ -2,7 +2,9 @@
 import icons { Icon }
 
 import ../game { game }
+import ../rules/counts { Ruling }
 import ../rules/gym { highest_minimum }
+import ./ruling_button { RulingButton }
 
 pub view Desk(game: game) {
   live has_ruled = game.meeting.rulings_made() > 0
@@ -25,14 +27,15 @@ view MinimumPicker(game: game) {
   <div class="minimums" role="group" aria-label="Minimum">
     <b>"Minimum"</b>
     for minimum in 1..=highest_minimum {
-      <button
+      <RulingButton
+        game={game}
+        ruling={Ruling.set_minimum(minimum)}
+        class="minimum-choice"
         aria-label="Set the minimum to {minimum}"
         aria-pressed={minimum == game.gym.minimum}
-        aria-disabled={not game.allows(:set_minimum(minimum))}
-        on.click={game.rule(:set_minimum(minimum))}
       >
         "{minimum}"
-      </button>
+      </RulingButton>
     }
   </div>
 }

@@ -7,6 +7,7 @@ import ../walk { walk }
 import ./banners { Wall }
 import ./court { Court }
 import ./crowd { Crowd }
+import ./forecast { Forecast }
 
 pub view Floor(game: game) {
   live plan = FloorPlan(game.meeting.puzzle.corners(), device.is_narrow)
@@ -21,6 +22,7 @@ pub view Floor(game: game) {
     <svg viewBox="0 0 {@plan.width()} {@plan.height}" role="img" aria-label="The gym floor">
       <Court plan={@plan} gym={game.gym}/>
       <g><Crowd game={game} spots={@students.spots}/></g>
+      <Forecast plan={@plan} migrations={game.forecast}/>
     </svg>
     <Wall game={game} plan={@plan} is_top={false}/>
   </div>

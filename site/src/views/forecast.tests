@@ -1,0 +1,32 @@
+import test_tabs { css }
+
+import ../playing { open_puzzle, rule, tallies }
+
+with test_tabs
+
+test "pointing at a ruling shows where it would send people, and changes nothing" {
+  tab = open_puzzle(6)
+  tab.hover("Close Dragons")
+  expect tab.texts(css(".arrow")) == ["4", "3"]
+  expect tab.texts(css(".arrow.team-none")) == ["4"]
+    and tab.texts(css(".arrow.team-pickles")) == ["3"]
+  tab.hover(css("h1"))
+  expect tab.count(css(".arrow")) == 0 and tallies(tab) == "7 7 4 13 8 5 0"
+}
+
+test "a minimum's forecast shows only the first corner to dissolve" {
+  tab = open_puzzle(2)
+  tab.focus("Set the minimum to 12")
+  expect tab.texts(css(".arrow")) == ["3"] and tab.count(css(".arrow.team-pigeons")) == 1
+  tab.focus("Set the minimum to 3")
+  expect tab.count(css(".arrow")) == 0
+}
+
+test "the forecast goes once the ruling is made" {
+  tab = open_puzzle(1)
+  rule(tab, "Close Bears")
+  expect tab.count(css(".arrow")) == 0
+  tab.hover(css("h1"))
+  tab.hover("Reopen Bears")
+  expect tab.texts(css(".arrow.team-bears")) == ["7", "4"]
+}
