@@ -4,13 +4,24 @@ import icons { Icon }
 import ../game { game }
 import ../minutes { minutes_of }
 
-pub view Announcer(game: game) {
+pub view Announcer(game: game, on.show_result) {
   live latest = minutes_of(game.counts).last() else panic("a meeting has its opening count")
 
   <div class="announcer">
     <Icon name={icons.megaphone}/>
-    <p role="status"><b>{@latest.event}</b> " {@latest.effect}"</p>
-    if game.doomed is not none {
+    <p role="status">
+      if game.is_won {
+        <b>
+          "The {game.meeting.puzzle.underdog.title} have the biggest crowd, and the vote is over!"
+        </b>
+      } else {
+        <b>{@latest.event}</b>
+        " {@latest.effect}"
+      }
+    </p>
+    if game.is_won {
+      <button on.click={on.show_result()}><Icon name={icons.chart_spline}/>"See the chart"</button>
+    } else if game.doomed is not none {
       <button on.click={game.skip_to_outcome()}><Icon name={icons.fast_forward}/>"Skip"</button>
     }
   </div>

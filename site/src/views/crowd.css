@@ -13,3 +13,9 @@
 
 .halo { fill: transparent; transition: fill 0.15s; }
 .spotlit .halo { fill: #fffbe0; stroke: var(--gold); stroke-width: 3; }
+
+.cheering .figure { animation: jump 0.26s ease-out 20 alternate; }
+
+@keyframes jump {
+  to { translate: 0 -11px; }
+}

@@ -2,7 +2,7 @@
 import ../game { game }
 import ../layout/point { Point }
 import ../names { introduce }
-import ../rules/roll { Student }
+import ../rules/roll { Place, Student }
 
 const skin_tones: List<Literal> = ["#f6d2b0", "#8d5a3b", "#e3b184", "#5e3a26", "#c68a5c"]
 
@@ -30,13 +30,18 @@ pub view Crowd(game: game, spots: [Point]) {
     <g
       class="student"
       class.spotlit={game.spotlight == @cliques[i]}
+      class.cheering={
+        game.is_won and game.gym.places[i] == Place.corner(game.meeting.puzzle.underdog)
+      }
       transform="translate({spots[i].svg()})"
       data-tip={introduce(i, student)}
       on.pointerenter={game.shine_on(@cliques[i])}
       on.pointerleave={game.shine_on(none)}
     >
       <circle class="halo" r="19"/>
-      <Figure student={student} look={i}/>
+      <g class="figure" style.animation-delay="{i % 7 * 70}ms">
+        <Figure student={student} look={i}/>
+      </g>
     </g>
   }
 }

@@ -6,20 +6,42 @@ import ./desk { Desk }
 import ./floor { Floor }
 import ./papers { Papers }
 import ./portrait { Portrait }
+import ./result { Result }
+
+// The crowd gets a moment to cheer before the chart covers it.
+const cheering_time = 1400ms
 
 pub view Play(puzzle: Puzzle) {
   live session = game(puzzle)
+  var shows_result = false
+
+  task celebrate {
+    restart on @session.is_won
+
+    @shows_result = false
+    if @session.is_won {
+      await sleep(cheering_time)
+      @shows_result = true
+    }
+  }
 
   <main>
     <Brief puzzle={puzzle} rulings_made={@session.meeting.rulings_made()}/>
     <div class="stage">
       <div class="walls">
         <Floor game={@session}/>
-        <Announcer game={@session}/>
+        <Announcer game={@session} on.show_result={@shows_result = true}/>
       </div>
       <Desk game={@session}/>
     </div>
     <Papers game={@session}/>
+    if @shows_result and @session.is_won {
+      <Result
+        meeting={@session.meeting}
+        on.close={@shows_result = false}
+        on.replay={@session.start_over()}
+      />
+    }
   </main>
 }
 

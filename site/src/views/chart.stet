@@ -1,0 +1,116 @@
+// The chart of migrations that ends a puzzle.
+import ../device
+import ../layout/flow { Flow, Lane }
+import ../minutes { place_title }
+import ../names { introduce }
+import ../rules/counts { Cause, Count }
+import ../rules/meeting { Meeting }
+import ./portrait { team_of }
+
+const heading_height = 40.0
+const right_margin = 20.0
+
+// If the columns would be any closer than this, the chart scrolls sideways instead.
+const least_step = 64.0
+
+pub view Chart(meeting: Meeting) {
+  live counts = meeting.counts()
+  live flow = Flow(meeting.puzzle.corners(), @counts)
+  live left_margin = if device.is_narrow { 84.0 } else { 120.0 }
+  live room = (if device.is_narrow { 330.0 } else { 860.0 }) - @left_margin - right_margin
+  live step = max(least_step, @room / F64(max(1, @counts.size - 1)))
+  live width = @left_margin + @step * F64(@counts.size - 1) + right_margin
+
+  <div class="chart" tabindex="0" role="group" aria-label="Chart of migrations">
+    <svg
+      viewBox="{-@left_margin} {-heading_height} {@width} {@flow.height + heading_height}"
+      style.min-width="{@width * 0.9}px"
+      role="img"
+      aria-label="Each student’s path from corner to corner. The minutes say the same in words."
+    >
+      for i in 1..@counts.size {
+        <Heading
+          cause={@counts[i].cause}
+          left={F64(i - 1) * @step}
+          width={@step}
+          height={@flow.height}
+        />
+      }
+      <Threads meeting={meeting} flow={@flow} step={@step}/>
+      for lane in @flow.lanes key lane.place {
+        <g class="lane team-{team_of(lane.place)}" transform="translate(0 {lane.middle})">
+          <LaneName lane={lane} left={-@left_margin}/>
+          <Stops lane={lane} counts={@counts} step={@step} thread_width={@flow.thread_width}/>
+        </g>
+      }
+    </svg>
+  </div>
+}
+
+table heading_words(cause: Cause) -> (Text, Text) {
+  :opening                      => ("Opening", "count")
+  :ruled(:close(mascot))        => ("Close", mascot.title)
+  :ruled(:reopen(mascot))       => ("Reopen", mascot.title)
+  :ruled(:set_minimum(minimum)) => ("Minimum", "of {minimum}")
+  :dissolved(mascot)            => (mascot.title, "dissolve")
+}
+
+// Says what happened between two counts. The chair's own rulings stand out from what they set off.
+view Heading(cause: Cause, left: F64, width: F64, height: F64) {
+  live words = heading_words(cause)
+
+  <g
+    class="heading"
+    class.ruling={cause is :ruled(_)}
+    transform="translate({left + width / 2.0} {-heading_height})"
+  >
+    <rect
+      class="band"
+      x={2.0 - width / 2.0}
+      width={width - 4.0}
+      height={height + heading_height}
+      rx="8"
+    />
+    <rect class="tab" x={2.0 - width / 2.0} width={width - 4.0} height="38" rx="8"/>
+    <text y="16">{@words.0}</text>
+    <text y="31">{@words.1}</text>
+  </g>
+}
+
+view Threads(meeting: Meeting, flow: Flow, step: F64) {
+  <g class="threads" stroke-width={flow.thread_width * 0.85}>
+    for i, student in meeting.gym().roll.students key i {
+      <path
+        class="team-{student.ranking.first()?.name else "none"}"
+        d={flow.thread(i, step)}
+        data-tip={introduce(i, student)}
+      />
+    }
+  </g>
+}
+
+view LaneName(lane: Lane, left: F64) {
+  if lane.place is :corner(mascot) and not device.is_narrow {
+    <image href="/mascots/{mascot.name}.svg" x={left} y="-15" width="30" height="30"/>
+  }
+  <text class="name" x="-12" y="5">{place_title(lane.place)}</text>
+}
+
+// A bar for the lane's crowd at each count, with its head count above it.
+view Stops(lane: Lane, counts: [Count], step: F64, thread_width: F64) {
+  for i, count in counts key i {
+    heads = count.gym.heads(lane.place)
+    height = F64(heads) * thread_width
+    if heads > 0 {
+      <rect
+        class="stop"
+        x={F64(i) * step - 3.0}
+        y={-height / 2.0 - 1.0}
+        width="6"
+        height={height + 2.0}
+        rx="2"
+      />
+      <text class="heads" x={F64(i) * step} y={-height / 2.0 - 5.0}>"{heads}"</text>
+    }
+  }
+}

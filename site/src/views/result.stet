@@ -1,0 +1,43 @@
+// The end of a puzzle.
+import widgets/dialog
+
+import ../rules/meeting { Meeting }
+import ./chart { Chart }
+import ./portrait { Portrait }
+
+pub view Result(meeting: Meeting, on.close, on.replay) {
+  live underdog = meeting.puzzle.underdog
+
+  <dialog.Dialog class="result" aria-label="The {@underdog.title} win" on.close={on.close()}>
+    <header>
+      <Portrait mascot={@underdog} class="winner"/>
+      <div>
+        <h2>"The {@underdog.title} win!"</h2>
+        <p class="verdict">{verdict(meeting)}</p>
+      </div>
+    </header>
+    <figure>
+      <Chart meeting={meeting}/>
+      <figcaption>"Each thread is one student, in the color of their first choice."</figcaption>
+    </figure>
+    <footer>
+      <button class="ghost" on.click={on.close()}>"Back to the gym"</button>
+      <button on.click={on.replay()}>"Play again"</button>
+    </footer>
+  </dialog.Dialog>
+}
+
+fn verdict(meeting: Meeting) -> Text {
+  puzzle = meeting.puzzle
+  students = meeting.gym().roll.students
+  fans = students.count(student => student.ranking.first() == puzzle.underdog)
+  rulings = meeting.rulings_made().with_noun("ruling", "rulings")
+  outlook = if meeting.rulings_made() > puzzle.par {
+    "It can be done in {puzzle.par}."
+  } else {
+    "Nobody could do it in fewer."
+  }
+
+  "They were the first choice of {fans} of {students.size} students, and you got "
+    + "{meeting.gym().crowd(puzzle.underdog)} into their corner with {rulings}. {outlook}"
+}

@@ -1,0 +1,80 @@
+import test_tabs { BrowserTab, css, wait }
+
+import ../playing { announcement, open_puzzle, rule, tallies, wait_for_count }
+
+with test_tabs
+
+fn lane(tab: BrowserTab, team: Str) -> Text { tab.texts(css(".lane.team-{team} .heads")).join(" ") }
+
+// The height of a student's thread at each count.
+fn thread(tab: BrowserTab, student: Int) -> List<F64> {
+  path = tab.attribute(css(".threads path:nth-child({student + 1})"), "d") else ""
+  path.split_text(" C").list().filter_map(segment => (segment.cut_last(' ').1 else "").to_float())
+}
+
+test "the result waits for the last recount" {
+  tab = open_puzzle(2)
+  tab.click("Set the minimum to 8")
+  wait(5s)
+  expect not tab.is_visible("The Pigeons win!") and tab.count(css(".cheering")) == 0
+  wait_for_count()
+  expect tab.is_visible("The Pigeons win!") and tab.count(css(".cheering")) == 20
+}
+
+test "the chart has every count, with the crowd in each lane" {
+  tab = open_puzzle(6)
+  rule(tab, "Close Dragons")
+  rule(tab, "Set the minimum to 9")
+  expect tab.texts(css(".heading text")).join(" ")
+    == "Close Dragons Minimum of 9 Wolves dissolve Bears dissolve Tigers dissolve"
+  expect tab.count(css(".heading.ruling")) == 2
+  expect lane(tab, "pickles") == "4 7 7 12 12 17" and lane(tab, "sharks") == "13 13 13 13 13 13"
+  expect lane(tab, "dragons") == "7" and lane(tab, "tigers") == "8 8 8 8 8"
+  expect lane(tab, "none") == "4 4 4 11 14"
+  expect tab.count(css(".threads path")) == 44
+}
+
+test "a thread changes lanes when its student moves" {
+  tab = open_puzzle(1)
+  rule(tab, "Close Sharks")
+
+  // The lanes go Bears, Sharks, Snails, Tigers. Student 11 is a swimmer, and 19 is a Snail.
+  (bear, swimmer, snail, tiger) =
+    (thread(tab, 0), thread(tab, 11), thread(tab, 19), thread(tab, 27))
+  expect bear[0] == bear[1] and tiger[0] == tiger[1]
+  expect bear[0] < swimmer[0] < snail[0] < tiger[0]
+  expect swimmer[1] > swimmer[0] + 56.0 and swimmer[1] < snail[1] < tiger[1]
+}
+
+test "the verdict says whether it could be done in fewer" {
+  tab = open_puzzle(1)
+  rule(tab, "Close Sharks")
+  expect tab.texts(css(".verdict")) == [
+    "They were the first choice of 4 of 28 students, and you got 12 into their corner with 1 ruling."
+      + " Nobody could do it in fewer.",
+  ]
+  tab.click("Play again")
+  expect tallies(tab) == "11 8 4 5 0" and not tab.is_visible("The Snails win!")
+  rule(tab, "Set the minimum to 1")
+  rule(tab, "Close Sharks")
+  expect tab.has_text(css(".verdict"), "with 2 rulings. It can be done in 1.")
+}
+
+test "a vote that's over takes no more rulings, but its chart can be seen again" {
+  tab = open_puzzle(1)
+  rule(tab, "Close Sharks")
+  tab.click("Back to the gym")
+  expect announcement(tab) == "The Snails have the biggest crowd, and the vote is over!"
+  expect tab.is_disabled("Reopen Sharks") and not tab.is_visible("The Snails win!")
+  tab.click("See the chart")
+  expect tab.is_visible("The Snails win!")
+}
+
+test "undoing a win during the cheering brings up no result" {
+  tab = open_puzzle(1)
+  tab.click("Close Sharks")
+  wait(2s)
+  tab.click("Undo")
+  wait_for_count()
+  expect not tab.is_visible("The Snails win!") and not tab.is_disabled("Close Sharks")
+}
