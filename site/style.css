@@ -30,14 +30,16 @@ h1, h2 { font-family: var(--font-heading); }
 .team-wolves { --team: #7a5cd6; }
 .team-none { --team: #8f9abf; }
 
-.masthead {
-  display: flex;
-  align-items: center;
-  gap: 6px 12px;
-  padding: 8px 16px;
+/* On a short screen the page narrows, so that the whole gym and the chair's desk stay in view. */
+.page {
+  max-width: clamp(76rem, 215vh - 20rem, 104rem);
+  margin-inline: auto;
+  padding: 0 16px 16px;
 }
 
-.masthead h1 { margin: 0 auto 0 0; color: var(--wall); font-size: 1.35rem; }
+@media (max-width: 600px) {
+  .page { padding-inline: 6px; }
+}
 
 @media (prefers-reduced-motion: reduce) {
   * { animation: none !important; transition: none !important; }

@@ -3,10 +3,7 @@ main {
   grid-template: "stage brief" auto "stage papers" 1fr / minmax(0, 1fr) 23.5rem;
   align-items: start;
   gap: 12px 16px;
-  /* On a short screen the gym shrinks, so that the chair's desk stays in view. */
-  max-width: max(78rem, min(100rem, 217vh - 17rem));
-  margin-inline: auto;
-  padding: 0 16px 16px;
+  padding: 0;
 }
 
 .stage { grid-area: stage; display: grid; grid-template-columns: minmax(0, 1fr); gap: 10px; }
@@ -47,6 +44,5 @@ hgroup p { color: var(--primary-text); font-size: 0.85rem; font-weight: 700; }
 }
 
 @media (max-width: 600px) {
-  main { padding-inline: 6px; }
   .walls { padding: 6px; border-radius: 12px; }
 }

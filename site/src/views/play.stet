@@ -11,7 +11,8 @@ import ./result { Result }
 // The crowd gets a moment to cheer before the chart covers it.
 const cheering_time = 1400ms
 
-pub view Play(puzzle: Puzzle) {
+// `on.win` gets the number of rulings. The children are the way onward, and are shown after a win.
+pub view Play(puzzle: Puzzle, on.win: Int, children: view()) {
   live session = game(puzzle)
   var shows_result = false
 
@@ -20,6 +21,7 @@ pub view Play(puzzle: Puzzle) {
 
     @shows_result = false
     if @session.is_won {
+      on.win(@session.meeting.rulings_made())
       await sleep(cheering_time)
       @shows_result = true
     }
@@ -40,7 +42,9 @@ pub view Play(puzzle: Puzzle) {
         meeting={@session.meeting}
         on.close={@shows_result = false}
         on.replay={@session.start_over()}
-      />
+      >
+        children()
+      </Result>
     }
   </main>
 }

@@ -4,6 +4,7 @@ header { display: flex; align-items: center; gap: 16px; }
 header div { flex: 1; }
 h2 { margin: 0; font-size: 1.8rem; }
 .verdict { margin: 2px 0 0; }
+.award { font-size: 2.4rem; }
 .winner { width: 76px; height: 76px; animation: bow 0.7s ease-in-out 4 alternate; }
 
 @keyframes bow {
@@ -20,5 +21,6 @@ footer { display: flex; flex-wrap: wrap; justify-content: end; gap: 8px; margin-
   header div { flex-basis: 60%; }
   h2 { font-size: 1.35rem; }
   .verdict { font-size: 0.9rem; }
+  .award { margin-inline: auto; font-size: 1.8rem; }
   .winner { width: 56px; height: 56px; }
 }

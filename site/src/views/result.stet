@@ -2,10 +2,12 @@
 import widgets/dialog
 
 import ../rules/meeting { Meeting }
+import ../rules/scores { stars_for }
 import ./chart { Chart }
 import ./portrait { Portrait }
+import ./stars { Stars }
 
-pub view Result(meeting: Meeting, on.close, on.replay) {
+pub view Result(meeting: Meeting, on.close, on.replay, children: view()) {
   live underdog = meeting.puzzle.underdog
 
   <dialog.Dialog class="result" aria-label="The {@underdog.title} win" on.close={on.close()}>
@@ -15,6 +17,7 @@ pub view Result(meeting: Meeting, on.close, on.replay) {
         <h2>"The {@underdog.title} win!"</h2>
         <p class="verdict">{verdict(meeting)}</p>
       </div>
+      <Stars earned={stars_for(meeting.rulings_made(), meeting.puzzle.par)} class="award"/>
     </header>
     <figure>
       <Chart meeting={meeting}/>
@@ -23,6 +26,7 @@ pub view Result(meeting: Meeting, on.close, on.replay) {
     <footer>
       <button class="ghost" on.click={on.close()}>"Back to the gym"</button>
       <button on.click={on.replay()}>"Play again"</button>
+      children()
     </footer>
   </dialog.Dialog>
 }

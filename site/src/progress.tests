@@ -1,0 +1,56 @@
+import test_tabs { BrowserTab, css, open_tab }
+
+import ./playing { open_puzzle, rule, tallies, wait_for_count }
+
+with test_tabs
+
+fn stars_on_link(tab: BrowserTab, number: Int) -> Int {
+  tab.count(css("nav a:nth-child({number}) .earned"))
+}
+
+test "a puzzle keeps its best score, which a worse one doesn't replace" {
+  tab = open_puzzle(1)
+  for (detours, earned, kept) in [(2, 1, 1), (0, 3, 3), (1, 2, 3)] {
+    for minimum in 1..=detours { rule(tab, "Set the minimum to {minimum}") }
+    rule(tab, "Close Sharks")
+    expect tab.count(css("dialog .earned")) == earned and stars_on_link(tab, 1) == kept
+    tab.click("Play again")
+  }
+
+  tab.reload()
+  expect stars_on_link(tab, 1) == 3 and stars_on_link(tab, 2) == 0
+}
+
+test "the page opens at the first puzzle that hasn't been won, and stays there through the win" {
+  tab = open_tab("/")
+  tab.set_frame_rate(4)
+  rule(tab, "Close Sharks")
+  expect tab.is_visible("The Snails win!")
+  tab.reload()
+  expect tab.is_visible("Elect the Pigeons")
+}
+
+test "the next puzzle starts afresh" {
+  tab = open_puzzle(1)
+  rule(tab, "Close Sharks")
+  tab.click("Next puzzle")
+  expect tallies(tab) == "7 4 6 3 14 0"
+    and tab.is_visible("0 made")
+    and tab.count(css("dialog")) == 0
+}
+
+test "leaving in the middle of a winning count scores nothing, for either puzzle" {
+  tab = open_puzzle(2)
+  tab.click("Set the minimum to 8")
+  tab.click(css("nav a:nth-child(1)"))
+  wait_for_count()
+  expect tallies(tab) == "11 8 4 5 0" and tab.count(css("nav .earned")) == 0
+}
+
+test "scores that can't be read don't stop the game" {
+  tab = open_puzzle(1)
+  tab.store(:local, "corners-of-the-gym", "nonsense")
+  tab.reload()
+  rule(tab, "Close Sharks")
+  expect stars_on_link(tab, 1) == 3
+}

@@ -1,0 +1,35 @@
+header {
+  display: flex;
+  align-items: center;
+  justify-content: space-between;
+  gap: 4px 16px;
+  padding-block: 8px;
+}
+
+h1 { margin: 0; color: var(--wall); font-size: 1.35rem; white-space: nowrap; }
+nav { display: flex; gap: 2px; }
+
+nav a {
+  position: relative;
+  display: grid;
+  justify-items: center;
+  padding: 3px 6px;
+  border-radius: 10px;
+  font-size: 11px;
+}
+
+nav a:hover { background: #fff3cf; }
+nav a[aria-current] { background: white; box-shadow: inset 0 0 0 2px var(--primary); }
+.portrait { width: 32px; height: 32px; }
+
+@media (max-width: 1100px) {
+  header { flex-wrap: wrap; }
+  nav { order: 1; justify-content: space-between; width: 100%; }
+}
+
+@media (max-width: 600px) {
+  h1 { padding-left: 4px; font-size: 1.15rem; }
+  nav { gap: 0; }
+  nav a { flex: 1; min-width: 0; padding: 4px 0; font-size: 9px; }
+  .portrait { width: 26px; height: 26px; }
+}
