@@ -1,5 +1,6 @@
 // The state of the puzzle that's being played. The meeting settles a ruling all at once, and this
 // shows its counts one after another, so that the player can follow them.
+import ./hints { Hint, hint_for }
 import ./rules/counts { Ruling }
 import ./rules/meeting { Meeting }
 import ./rules/migrations { Migration, first_wave }
@@ -10,6 +11,7 @@ const warning_time = 600ms
 
 pub helper game(puzzle: Puzzle) {
   pub var meeting = Meeting(puzzle)
+  pub var hint: Hint? = none
   var shown_count = 1
 
   // The clique that the pointer is on, in the gym or in the table.
@@ -30,6 +32,7 @@ pub helper game(puzzle: Puzzle) {
   }
 
   pub live is_counting = show_counts.running
+  pub live awaits_ruling = not @is_counting and not @meeting.is_won()
   pub live is_won = @meeting.is_won() and not @is_counting
 
   pub live forecast: List<Migration> = if @considered is some(ruling) and allows(ruling) {
@@ -61,8 +64,13 @@ pub helper game(puzzle: Puzzle) {
 
     @meeting.rule(ruling)
     @considered = none
+    @hint = none
     @shown_count += 1
     show_counts()
+  }
+
+  pub fn ask_for_hint() {
+    if @awaits_ruling { @hint = hint_for(@meeting) }
   }
 
   pub fn consider(ruling: Ruling?) { @considered = ruling }
@@ -71,6 +79,7 @@ pub helper game(puzzle: Puzzle) {
 
   pub fn skip_to_outcome() {
     show_counts.stop()
+    @hint = none
     @shown_count = @all_counts.size
   }
 

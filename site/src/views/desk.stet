@@ -12,6 +12,9 @@ pub view Desk(game: game) {
   <div class="desk">
     <MinimumPicker game={game}/>
     <div class="tools">
+      <button aria-disabled={not game.awaits_ruling} on.click={game.ask_for_hint()}>
+        <Icon name={icons.lightbulb}/>"Hint"
+      </button>
       <button disabled={not @has_ruled} on.click={game.undo()}>
         <Icon name={icons.undo_2}/>"Undo"
       </button>

@@ -5,6 +5,7 @@ import ../rules/counts { Ruling }
 // It's never truly disabled, so that it keeps the keyboard's focus through a count.
 pub view RulingButton(game: game, ruling: Ruling, children: view(), ...button) {
   <button
+    class.hinted={game.hint?.ruling == ruling}
     aria-disabled={not game.allows(ruling)}
     on.click={game.rule(ruling)}
     on.pointerenter={game.consider(ruling)}

@@ -1,0 +1,42 @@
+import test_tabs { css }
+
+import ./playing { announcement, open_puzzle, rule, wait_for_count }
+import ./puzzles/agenda { puzzles }
+
+with test_tabs
+
+test "following the hints wins each puzzle with three stars" {
+  set_time_limit(120s)
+  number = each(1..=puzzles.size)
+  tab = open_puzzle(number)
+  for _ in 0..puzzles[number - 1].par {
+    tab.click("Hint")
+    tab.click(css(".hinted"))
+    wait_for_count()
+  }
+
+  expect tab.count(css("dialog .earned")) == 3
+}
+
+test "a hint says how far there is to go, and whether three stars are out of reach" {
+  tab = open_puzzle(5)
+  tab.click("Hint")
+  expect announcement(tab) == "Psst. You could set the minimum to 10. You’d need 1 more after that."
+  rule(tab, "Reopen Potatoes")
+  rule(tab, "Set the minimum to 10")
+  tab.click("Hint")
+  expect announcement(tab)
+    == "Psst. You could reopen the Potatoes. That wins. For three stars, you’ll have to undo first."
+}
+
+test "a hint goes as soon as the gym changes, and none is given during a count" {
+  tab = open_puzzle(3)
+  tab.click("Hint")
+  tab.click("Close Bears")
+  expect tab.count(css(".hinted")) == 0 and tab.is_disabled("Hint")
+  wait_for_count()
+  tab.click("Hint")
+  expect tab.count(css(".hinted")) == 1
+  tab.click("Undo")
+  expect tab.count(css(".hinted")) == 0 and announcement(tab).starts_with("The meeting opens.")
+}
