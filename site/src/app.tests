@@ -1,5 +1,7 @@
 import test_tabs { css, open_tab }
 
+import ./playing { open_puzzle, wait_for_count }
+
 with test_tabs
 
 test "the gym shows every student, in the color of their first choice" {
@@ -14,4 +16,32 @@ test "an address with no puzzle says so, and leads to one" {
   expect tab.is_visible("This gym is empty")
   tab.click("Go to the first puzzle")
   expect tab.is_visible("Elect the Snails")
+}
+
+test "another school is a new puzzle, which its address brings back" {
+  tab = open_puzzle(1)
+  tab.click("Another school")
+  wait_for_count()
+  expect tab.address().starts_with("/?school=") and tab.count(css(".banner")) == 6
+  (address, cliques) = (tab.address(), tab.texts(css("tbody tr")))
+
+  tab.click("Another school")
+  wait_for_count()
+  expect tab.texts(css("tbody tr")) != cliques
+  tab.visit(address)
+  wait_for_count()
+  expect tab.texts(css("tbody tr")) == cliques
+}
+
+test "a win at another school earns no stars in the ten puzzles" {
+  tab = open_puzzle(1)
+  tab.visit("/?school=7")
+  wait_for_count()
+  while tab.count(css("dialog")) == 0 {
+    tab.click("Hint")
+    tab.click(css(".hinted"))
+    wait_for_count()
+  }
+
+  expect tab.count(css("dialog .earned")) == 3 and tab.count(css("nav .earned")) == 0
 }

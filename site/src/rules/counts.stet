@@ -58,9 +58,10 @@ pub fn Round.outcome(self) -> read Gym { @counts[@counts.size - 1].gym }
 
 // Whether a corner that's shut got that way by dissolving, and not by being closed.
 pub fn was_dissolved(counts: [Count], mascot: Mascot) -> Bool {
-  shutting = counts.last_where(count => {
-    count.cause == :dissolved(mascot) or count.cause == :ruled(:close(mascot))
-  })
+  for count in reverse counts {
+    if count.cause == :dissolved(mascot) { return true }
+    if count.cause == :ruled(:close(mascot)) { return false }
+  }
 
-  shutting?.cause == :dissolved(mascot)
+  false
 }

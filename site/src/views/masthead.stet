@@ -3,6 +3,7 @@ import ../progress
 import ../puzzles/agenda { puzzles }
 import ./portrait { Portrait }
 import ./stars { Stars }
+import ./visit { VisitButton }
 
 pub view Masthead(current: Int?) {
   <header>
@@ -20,5 +21,6 @@ pub view Masthead(current: Int?) {
         </a>
       }
     </nav>
+    <div class="extras"><VisitButton class="ghost"/></div>
   </header>
 }

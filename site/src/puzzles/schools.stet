@@ -1,0 +1,83 @@
+// Makes up a puzzle for any school number. The same number always gives the same puzzle.
+import random { Rng }
+
+import ../layout/floor_plan { most_students }
+import ../rules/mascots { Mascot }
+import ../rules/meeting { Meeting }
+import ../rules/puzzle { Clique, Puzzle }
+import ../rules/solver { shortest_plan }
+import ./agenda
+
+const favorites: List<Mascot> = [:bears, :dragons, :sharks, :tigers, :wolves]
+const clique_count = 9
+
+const clique_names: List<Text> = [
+  "Anime club", "Art club", "Chess club", "Cheer squad", "Choir", "Debate team", "Drama club",
+  "Football team", "Goths", "Marching band", "Mathletes", "Robotics", "Skaters", "Swim team",
+  "Track team", "Yearbook",
+]
+
+const towns: List<Text> = ["Alder", "Birch", "Cedar", "Elm", "Hazel", "Juniper", "Maple", "Willow"]
+const landmarks: List<Text> = ["Creek", "Falls", "Grove", "Harbor", "Hill", "Park", "Valley"]
+
+// Draws schools until one makes a good puzzle, which takes a handful of tries.
+pub fn school(number: Int) -> Puzzle {
+  var rng = random.new(number)
+  loop {
+    puzzle = draw_school(edit rng)
+    if par_if_worthwhile(puzzle) is some(par) { return Puzzle { ..puzzle, par } }
+  }
+}
+
+// A good puzzle has a true underdog, takes a few rulings, and needs more than closing corners.
+fn par_if_worthwhile(puzzle: Puzzle) -> Int? {
+  if puzzle.roll().students.size > most_students { return none }
+
+  gym = puzzle.opening_gym()
+  if favorites.count(rival => gym.crowd(rival) > gym.crowd(puzzle.underdog)) < 3 { return none }
+
+  plan = try shortest_plan(puzzle, Meeting(puzzle).gym())
+  if 2 <= plan.size <= 4 and plan.any(ruling => ruling is not :close(_)) { plan.size } else { none }
+}
+
+fn draw_school(edit rng: Rng) -> Puzzle {
+  underdog = pick(edit rng, agenda.puzzles.map(puzzle => puzzle.underdog))
+  corners = favorites + [underdog]
+  principals_pick = if rng.below(2) == 0 { some(pick(edit rng, favorites)) } else { none }
+
+  // Every corner is some clique's first choice.
+  var cliques = List<Clique>()
+  for i, name in rng.sample(clique_names, clique_count) {
+    first = corners.get(i) else pick(edit rng, favorites)
+    cliques.push(draw_clique(edit rng, name, first, corners))
+  }
+
+  Puzzle {
+    title: "{pick(edit rng, towns)} {pick(edit rng, landmarks)} High",
+    story: story_for(underdog, principals_pick),
+    underdog,
+    rivals: favorites,
+    principals_pick,
+    minimum: 2 + rng.below(3),
+    par: 0,
+    cliques: cliques.sorted_by(clique => Int(clique.ranking[0])),
+  }
+}
+
+fn draw_clique(edit rng: Rng, name: Str, first: Mascot, corners: [Mascot]) -> Clique {
+  others = corners.filter(mascot => mascot != first)
+  fallbacks = 1 + rng.below(3)
+  ranking = [first] + rng.sample(others, fallbacks)
+
+  var followers = List<List<Mascot>>()
+  for _ in 0..rng.below(3) { followers.push(rng.sample(others, 2)) }
+  Clique(name, 2 + rng.below(5), ranking, followers: followers)
+}
+
+fn story_for(underdog: Mascot, principals_pick: Mascot?) -> Text {
+  plea = "Word of your talents has spread. This school’s {underdog.title} could use a guest chair."
+  favorite = principals_pick else return plea
+  "{plea} The principal won’t let you close the {favorite.title}."
+}
+
+fn pick<T: Copy>(edit rng: Rng, items: [T]) -> T { items[rng.below(items.size)] }
