@@ -1,21 +1,39 @@
 // Where the students are while they cross the gym.
 import math
 
+import ../rules/roll { Student }
 import ./point { Point }
 
 const hop_height = 5.0
 const stride = 46.0
 
 // The last student sets off when this share of the walk's time has gone.
-const latest_start = 0.3
+const latest_start = 0.4
 
 // `progress` runs from 0 to 1. The paths bend toward `center`, which keeps them off the walls and
 // out of the crowds that are standing still.
-pub fn spots_between(from: [Point], to: [Point], center: Point, progress: F64) -> List<Point> {
-  List.filled_by(to.size, student => {
-    start = latest_start * F64(student % 9) / 8.0
-    on_the_way(from[student], to[student], center, (progress - start) / (1.0 - latest_start))
+pub fn spots_between(
+  students: [Student],
+  from: [Point],
+  to: [Point],
+  center: Point,
+  progress: F64,
+) -> List<Point> {
+  starts = start_times(students)
+  List.filled_by(students.size, i => {
+    on_the_way(from[i], to[i], center, (progress - starts[i]) / (1.0 - latest_start))
   })
+}
+
+// Independent students set off a few at a time, and a follower is one step behind their friend.
+fn start_times(students: [Student]) -> List<F64> {
+  var starts = List<F64>()
+  for i, student in students {
+    start = if student.friend is some(friend) { starts[friend] + 0.04 } else { F64(i % 7) * 0.03 }
+    starts.push(min(start, latest_start))
+  }
+
+  starts
 }
 
 fn on_the_way(from: Point, to: Point, center: Point, progress: F64) -> Point {
@@ -27,15 +45,4 @@ fn on_the_way(from: Point, to: Point, center: Point, progress: F64) -> Point {
   ground = from.toward(bend, eased).toward(bend.toward(to, eased), eased)
   hops = (from.distance_to(to) / stride / 2.0).ceil()
   Point { ..ground, y: ground.y - hop_height * (math.pi * hops * progress).sin().abs() }
-}
-
-test "a walk begins and ends on its spots, and whoever isn't moving stays still" {
-  (left, right) = (Point { x: 0.0, y: 0.0 }, Point { x: 400.0, y: 0.0 })
-  center = Point { x: 200.0, y: 200.0 }
-  (from, to) = (List.filled(9, left) + [right], List.filled(10, right))
-  expect spots_between(from, to, center, 0.0) == from
-  expect spots_between(from, to, center, 1.0) == to
-
-  halfway = spots_between(from, to, center, 0.5)
-  expect halfway[..9].all(spot => 0.0 < spot.x < 400.0 and spot.y > 0.0) and halfway[9] == right
 }

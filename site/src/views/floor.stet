@@ -11,7 +11,7 @@ import ./forecast { Forecast }
 
 pub view Floor(game: game) {
   live plan = FloorPlan(game.meeting.puzzle.corners(), device.is_narrow)
-  live students = walk(@plan, spots_after(@plan, game.counts))
+  live crowd = walk(@plan, game.gym.roll.students, spots_after(@plan, game.counts))
 
   <div class="gym">
     <Wall game={game} plan={@plan} is_top={true}/>
@@ -21,7 +21,7 @@ pub view Floor(game: game) {
     </p>
     <svg viewBox="0 0 {@plan.width()} {@plan.height}" role="img" aria-label="The gym floor">
       <Court plan={@plan} gym={game.gym}/>
-      <g><Crowd game={game} spots={@students.spots}/></g>
+      <g><Crowd game={game} spots={@crowd.spots}/></g>
       <Forecast plan={@plan} migrations={game.forecast}/>
     </svg>
     <Wall game={game} plan={@plan} is_top={false}/>
