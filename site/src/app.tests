@@ -1,6 +1,6 @@
 import test_tabs { css, open_tab }
 
-import ./playing { open_puzzle, wait_for_count }
+import ./playing { open_puzzle, rule, tallies, wait_for_count }
 
 with test_tabs
 
@@ -44,4 +44,13 @@ test "a win at another school earns no stars in the ten puzzles" {
   }
 
   expect tab.count(css("dialog .earned")) == 3 and tab.count(css("nav .earned")) == 0
+}
+
+test "reading the rules leaves the meeting as it was" {
+  tab = open_puzzle(1)
+  rule(tab, "Close Bears")
+  tab.click("How to play")
+  expect tab.has_text(css("dialog"), "smallest first")
+  tab.press("escape")
+  expect tab.count(css("dialog")) == 0 and tallies(tab) == "Closed 12 4 12 0"
 }

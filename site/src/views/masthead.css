@@ -7,7 +7,7 @@ header {
 }
 
 h1 { margin: 0; color: var(--wall); font-size: 1.35rem; white-space: nowrap; }
-nav { display: flex; gap: 2px; }
+nav, .extras { display: flex; gap: 2px; }
 
 nav a {
   position: relative;
@@ -32,4 +32,10 @@ nav a[aria-current] { background: white; box-shadow: inset 0 0 0 2px var(--prima
   nav { gap: 0; }
   nav a { flex: 1; min-width: 0; padding: 4px 0; font-size: 9px; }
   .portrait { width: 26px; height: 26px; }
+}
+
+/* On a phone the buttons are only icons, but they keep their words for screen readers. */
+@media (max-width: 600px) {
+  .extras > :global(button > span) { position: absolute; width: 1px; overflow: hidden; clip-path: inset(50%); }
+  .extras > :global(button) { padding-inline: 10px; }
 }

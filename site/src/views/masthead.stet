@@ -1,6 +1,7 @@
 // The top of the page, with a link to each puzzle.
 import ../progress
 import ../puzzles/agenda { puzzles }
+import ./help { HelpButton }
 import ./portrait { Portrait }
 import ./stars { Stars }
 import ./visit { VisitButton }
@@ -21,6 +22,6 @@ pub view Masthead(current: Int?) {
         </a>
       }
     </nav>
-    <div class="extras"><VisitButton class="ghost"/></div>
+    <div class="extras"><VisitButton class="ghost"/><HelpButton/></div>
   </header>
 }
