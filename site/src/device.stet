@@ -1,14 +1,15 @@
 // What the page knows about the screen that it's on.
 
-// This matches the width at which the style sheets switch to a phone's layout.
-const narrow_screen = "(max-width: 600px)"
+// The window's width in pixels.
+pub var width = Window.size().0
 
-pub var is_narrow = Window.matches_media(narrow_screen)
+// This is the width at which the style sheets switch to a phone's layout.
+pub live is_narrow = @width <= 600
 
 task watch_width {
   loop {
     await Window.wait_for(["resize"])
-    @is_narrow = Window.matches_media(narrow_screen)
+    @width = Window.size().0
   }
 }
 

@@ -1,6 +1,23 @@
-.chart { overflow-x: auto; }
-svg { display: block; width: 100%; max-width: none; }
+.chart { display: flex; overflow-x: auto; }
+svg { flex: none; max-width: none; }
 text { fill: var(--ink); font-size: 12px; text-anchor: middle; }
+
+/* The names stay in view while the rest of the chart scrolls. */
+.names { position: sticky; left: 0; z-index: 1; flex: none; width: 100px; background: var(--paper); }
+
+.names p {
+  position: absolute;
+  right: 4px;
+  display: flex;
+  align-items: center;
+  gap: 5px;
+  margin: 0;
+  translate: 0 -50%;
+  font-size: 13px;
+  font-weight: 700;
+}
+
+.portrait { width: 26px; height: 26px; }
 
 .band, .tab { fill: none; }
 .heading text { fill: #6f6252; }
@@ -22,7 +39,6 @@ text { fill: var(--ink); font-size: 12px; text-anchor: middle; }
 }
 
 .lane { pointer-events: none; }
-.name { font-size: 13px; font-weight: 700; text-anchor: end; }
 .stop { fill: var(--ink); }
 
 .heads {

@@ -5,26 +5,34 @@ import ../minutes { place_title }
 import ../names { introduce }
 import ../rules/counts { Cause, Count }
 import ../rules/meeting { Meeting }
-import ./portrait { team_of }
+import ./portrait { Portrait, shirt_of, team_of }
 
 const heading_height = 40.0
-const right_margin = 20.0
+const margin = 14.0
 
 // If the columns would be any closer than this, the chart scrolls sideways instead.
-const least_step = 64.0
+const least_step = 62.0
 
+// The width that the result's dialog leaves beside the lanes' names, in a window of this width.
+fn room_for_threads(window_width: Int) -> F64 { F64(min(window_width, 920) - 196) }
+
+// One unit of the drawing is one pixel, so that the names stay level with their lanes.
 pub view Chart(meeting: Meeting) {
   live counts = meeting.counts()
   live flow = Flow(meeting.puzzle.corners(), @counts)
-  live left_margin = if device.is_narrow { 84.0 } else { 120.0 }
-  live room = (if device.is_narrow { 330.0 } else { 860.0 }) - @left_margin - right_margin
-  live step = max(least_step, @room / F64(max(1, @counts.size - 1)))
-  live width = @left_margin + @step * F64(@counts.size - 1) + right_margin
+  live gaps = F64(max(1, @counts.size - 1))
+  live step = max(least_step, room_for_threads(device.width) / @gaps)
+  live width = @step * @gaps + 2.0 * margin
+  live height = @flow.height + heading_height
 
   <div class="chart" tabindex="0" role="group" aria-label="Chart of migrations">
+    <div class="names">
+      for lane in @flow.lanes key lane.place { <LaneName lane={lane}/> }
+    </div>
     <svg
-      viewBox="{-@left_margin} {-heading_height} {@width} {@flow.height + heading_height}"
-      style.min-width="{@width * 0.9}px"
+      viewBox="{-margin} {-heading_height} {@width} {@height}"
+      width={@width}
+      height={@height}
       role="img"
       aria-label="Each student’s path from corner to corner. The minutes say the same in words."
     >
@@ -39,12 +47,18 @@ pub view Chart(meeting: Meeting) {
       <Threads meeting={meeting} flow={@flow} step={@step}/>
       for lane in @flow.lanes key lane.place {
         <g class="lane team-{team_of(lane.place)}" transform="translate(0 {lane.middle})">
-          <LaneName lane={lane} left={-@left_margin}/>
           <Stops lane={lane} counts={@counts} step={@step} thread_width={@flow.thread_width}/>
         </g>
       }
     </svg>
   </div>
+}
+
+view LaneName(lane: Lane) {
+  <p style.top="{heading_height + lane.middle}px">
+    {place_title(lane.place)}
+    if lane.place is :corner(mascot) { <Portrait mascot={mascot} class="portrait"/> }
+  </p>
 }
 
 table heading_words(cause: Cause) -> (Text, Text) {
@@ -81,19 +95,12 @@ view Threads(meeting: Meeting, flow: Flow, step: F64) {
   <g class="threads" stroke-width={flow.thread_width * 0.85}>
     for i, student in meeting.gym().roll.students key i {
       <path
-        class="team-{student.ranking.first()?.name else "none"}"
+        class="team-{shirt_of(student)}"
         d={flow.thread(i, step)}
         data-tip={introduce(i, student)}
       />
     }
   </g>
-}
-
-view LaneName(lane: Lane, left: F64) {
-  if lane.place is :corner(mascot) and not device.is_narrow {
-    <image href="/mascots/{mascot.name}.svg" x={left} y="-15" width="30" height="30"/>
-  }
-  <text class="name" x="-12" y="5">{place_title(lane.place)}</text>
 }
 
 // A bar for the lane's crowd at each count, with its head count above it.

@@ -1,8 +1,9 @@
-// The students. Each wears the color of their own first choice, wherever they end up.
+// The students, with a dotted line from each follower to their friend.
 import ../game { game }
 import ../layout/point { Point }
 import ../names { introduce }
 import ../rules/roll { Place, Student }
+import ./portrait { shirt_of }
 
 const skin_tones: List<Literal> = ["#f6d2b0", "#8d5a3b", "#e3b184", "#5e3a26", "#c68a5c"]
 
@@ -50,10 +51,7 @@ pub view Crowd(game: game, spots: [Point]) {
 // students look the same.
 view Figure(student: Student, look: Int) {
   <ellipse class="shadow" cy="15" rx="11" ry="3.5"/>
-  <path
-    class="shirt team-{student.ranking.first()?.name else "none"}"
-    d="M-11 14v-5a11 10.5 0 0 1 22 0v5q-11 3 -22 0z"
-  />
+  <path class="shirt team-{shirt_of(student)}" d="M-11 14v-5a11 10.5 0 0 1 22 0v5q-11 3 -22 0z"/>
   <circle class="head" cy="-8" r="8" fill={skin_tones[look % skin_tones.size]}/>
   <path d={hairstyles[look % hairstyles.size]} fill={hair_colors[look % hair_colors.size]}/>
   <path class="eyes" d="M-3 -7v1M3 -7v1"/>

@@ -17,7 +17,9 @@ pub view HelpButton() {
         "You’re the chair. Get the underdog, in pink, a bigger crowd than any other corner."
       </p>
       <Rules/>
-      <footer><button class="primary" on.click={@is_open = false}>"Back to the meeting"</button></footer>
+      <footer>
+        <button class="primary" on.click={@is_open = false}>"Back to the meeting"</button>
+      </footer>
     </dialog.Dialog>
   }
 }

@@ -32,6 +32,8 @@ test "the chart has every count, with the crowd in each lane" {
   expect lane(tab, "dragons") == "7" and lane(tab, "tigers") == "8 8 8 8 8"
   expect lane(tab, "none") == "4 4 4 11 14"
   expect tab.count(css(".threads path")) == 44
+  expect tab.texts(css(".names p")).join(" ")
+    == "Bears Dragons Pickles Sharks Tigers Wolves Bleachers"
 }
 
 test "a thread changes lanes when its student moves" {
