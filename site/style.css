@@ -23,7 +23,7 @@ h1, h2 { font-family: var(--font-heading); }
 
 /* Whoever the underdog is, it wears pink. */
 [class*="team-"] { --team: #ec3f94; }
-.team-bears { --team: #8d5a34; }
+.team-bears { --team: #9e2b1e; }
 .team-dragons { --team: #1f9d57; }
 .team-sharks { --team: #2386e0; }
 .team-tigers { --team: #f58a14; }

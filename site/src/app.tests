@@ -1,6 +1,6 @@
 import test_tabs { css, open_tab }
 
-import ./playing { open_puzzle, rule, tallies, wait_for_count }
+import ./playing { drawn_crowds, open_puzzle, rule, tallies, wait_for_count }
 
 with test_tabs
 
@@ -53,4 +53,29 @@ test "reading the rules leaves the meeting as it was" {
   expect tab.has_text(css("dialog"), "smallest first")
   tab.press("escape")
   expect tab.count(css("dialog")) == 0 and tallies(tab) == "Closed 12 4 12 0"
+}
+
+test "the page fits a phone, a tablet and a laptop, from the opening to the chart" {
+  set_time_limit(120s)
+  tab = open_puzzle(6)
+  tab.resize(each(340, 800, 1280), 800)
+  rule(tab, "Close Dragons")
+  expect not tab.overflows_horizontally(css("html"))
+  rule(tab, "Set the minimum to 9")
+  expect not tab.overflows_horizontally(css("dialog"))
+}
+
+test "the students find their places again when the window changes shape" {
+  tab = open_puzzle(6)
+  tab.resize(390, 800)
+  rule(tab, "Close Dragons")
+  tab.resize(1280, 800)
+  wait_for_count()
+  expect drawn_crowds(tab) == [7, 0, 7, 13, 8, 5, 4]
+}
+
+test "no run of random presses breaks the page" {
+  set_time_limit(120s)
+  tab = open_puzzle(each(1, 9))
+  tab.run_random_steps(80)
 }

@@ -5,8 +5,8 @@ pub const puzzles: List<Puzzle> = [snails, pigeons, sloths, geese, potatoes, pic
 
 const snails = Puzzle {
   title: "First order of business",
-  story: "Four students want to be the Snails, and the chair is secretly on their side. Check "
-    + "who has Snails as a second choice, and close that corner.",
+  story: "You’re chairing the vote for a school mascot, and you secretly love snails. Close a "
+    + "corner, and its crowd walks to their next choice. Whose next choice is the Snails?",
   underdog: :snails,
   rivals: [:bears, :sharks, :tigers],
   minimum: 3,

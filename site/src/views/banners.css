@@ -4,7 +4,10 @@
   gap: 8px;
 }
 
+.bunting { grid-area: 1 / 2; width: 100%; max-height: 56px; }
+
 .banner {
+  grid-row: 1;
   display: grid;
   grid-template: "portrait name button" auto "portrait tally button" auto / auto minmax(0, 1fr) auto;
   align-items: center;

@@ -3,7 +3,7 @@
 import icons { Icon }
 
 import ../game { game }
-import ../layout/floor_plan { FloorPlan }
+import ../layout/floor_plan { Berth, FloorPlan }
 import ../rules/counts { Ruling, was_dissolved }
 import ../rules/mascots { Mascot }
 import ./portrait { Portrait }
@@ -14,7 +14,26 @@ pub view Wall(game: game, plan: FloorPlan, is_top: Bool) {
     for mascot in plan.corners if plan.berth(mascot).is_top == is_top {
       <Banner game={game} mascot={mascot} column={plan.berth(mascot).column}/>
     }
+    if not plan.corners.any(mascot => plan.berth(mascot) == Berth { column: 1, is_top }) {
+      <Bunting/>
+    }
   </div>
+}
+
+// This hangs where a wall has no middle banner.
+view Bunting() {
+  <svg class="bunting" viewBox="0 0 240 50" aria-hidden="true">
+    <path d="M0 4Q120 36 240 4" fill="none" stroke="#8f9abf" stroke-width="1.5"/>
+    for flag in 0..7 {
+      x = 24.0 + F64(flag) * 32.0
+      along = x / 240.0
+      <path
+        d="M-11 0h22l-11 24z"
+        transform="translate({x} {4.0 + 64.0 * along * (1.0 - along)}) rotate({15.0 - 30.0 * along})"
+        fill={if flag % 2 == 0 { "#ffc83d" } else { "#8f9abf" }}
+      />
+    }
+  </svg>
 }
 
 view Banner(game: game, mascot: Mascot, column: Int) {

@@ -15,10 +15,10 @@ pub view Desk(game: game) {
       <button aria-disabled={not game.awaits_ruling} on.click={game.ask_for_hint()}>
         <Icon name={icons.lightbulb}/>"Hint"
       </button>
-      <button disabled={not @has_ruled} on.click={game.undo()}>
+      <button aria-disabled={not @has_ruled} on.click={game.undo()}>
         <Icon name={icons.undo_2}/>"Undo"
       </button>
-      <button disabled={not @has_ruled} on.click={game.start_over()}>
+      <button aria-disabled={not @has_ruled} on.click={game.start_over()}>
         <Icon name={icons.rotate_ccw}/>"Start over"
       </button>
     </div>
