@@ -32,7 +32,7 @@ h1, h2 { font-family: var(--font-heading); }
 
 /* On a short screen the page narrows, so that the whole gym and the chair's desk stay in view. */
 .page {
-  max-width: clamp(76rem, 215vh - 20rem, 104rem);
+  max-width: clamp(72rem, 215vh - 17rem, 104rem);
   margin-inline: auto;
   padding: 0 16px 16px;
 }

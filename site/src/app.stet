@@ -31,9 +31,9 @@ view AgendaItem(number: Int) {
 
   <Play puzzle={@puzzle} on.win={progress.record_win(@puzzle, value)}>
     if number < puzzles.size {
-      <a class="button primary" href="/?puzzle={number + 1}" autofocus>"Next puzzle"</a>
+      <a class="button primary" href="/?puzzle={number + 1}">"Next puzzle"</a>
     } else {
-      <VisitButton class="primary" autofocus/>
+      <VisitButton class="primary"/>
     }
   </Play>
 }
@@ -42,7 +42,7 @@ view AgendaItem(number: Int) {
 view School(number: Int) {
   live puzzle = schools.school(number)
 
-  <Play puzzle={@puzzle}><VisitButton class="primary" autofocus/></Play>
+  <Play puzzle={@puzzle}><VisitButton class="primary"/></Play>
 }
 
 view AnyOtherAddress() at else { <Missing/> }

@@ -21,7 +21,11 @@ fn minute_of(before: Gym, count: Count) -> Minute {
     }
     :ruled(ruling) => Minute {
       event: "You {ruling_words(ruling)}.",
-      effect: if ruling is :reopen(_) { arrivals(moves) } else { departures(moves) },
+      effect: match ruling {
+        :close(_) => departures(moves)
+        :reopen(_) => arrivals(moves)
+        :set_minimum(_) => shortfall(count.gym)
+      },
       is_ruling: true,
     }
     :dissolved(mascot) => Minute { event: dissolving(before, mascot), effect: departures(moves) }
@@ -49,6 +53,13 @@ fn dissolving(gym: Gym, mascot: Mascot) -> Text {
   is_tied = gym.open.count(other => gym.crowd(other) == crowd) > 1
   tie_break = if is_tied { " Ties go in alphabetical order." } else { "" }
   "The {mascot.title} dissolve, with {crowd} of the {gym.minimum} they need.{tie_break}"
+}
+
+fn shortfall(gym: Gym) -> Text {
+  short = gym.open.count(mascot => gym.crowd(mascot) < gym.minimum)
+  if short == 0 { return "No open corner is short." }
+
+  "That leaves {short.with_noun("corner", "corners")} short."
 }
 
 fn departures(moves: [Migration]) -> Text {

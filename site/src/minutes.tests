@@ -22,7 +22,7 @@ test "the announcer says who goes where" {
 test "the announcer keeps pace with the count, which can be skipped" {
   tab = open_puzzle(2)
   tab.click("Set the minimum to 7")
-  expect announcement(tab) == "You set the minimum to 7. Nobody moves."
+  expect announcement(tab) == "You set the minimum to 7. That leaves 3 corners short."
   wait(2s)
   expect announcement(tab)
     == "The Tigers dissolve, with 3 of the 7 they need. Off they go: 3 to the Pigeons."

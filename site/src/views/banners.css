@@ -51,7 +51,13 @@ h3 { grid-area: name; margin: 0; font-size: 0.9rem; line-height: 1.2; }
   to { rotate: 1.2deg; }
 }
 
-@container gym (max-width: 800px) {
+@container gym (max-width: 820px) {
+  .banner { column-gap: 5px; padding-inline: 6px; }
+  .portrait { width: 38px; height: 38px; }
+  .control { padding-inline: 7px; }
+}
+
+@container gym (max-width: 690px) {
   .wall { gap: 5px; }
 
   .banner {

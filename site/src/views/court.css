@@ -25,7 +25,7 @@
   fill-opacity: 0.24;
   stroke: var(--team);
   stroke-width: 4;
-  transition: fill 0.4s, stroke 0.4s, fill-opacity 0.4s;
+  transition: r 1s, fill 0.4s, stroke 0.4s, fill-opacity 0.4s;
 }
 
 .mat.shut > circle {

@@ -1,5 +1,5 @@
 // The gym's fittings: the floorboards, the painted lines, the corners and the bleachers.
-import ../layout/floor_plan { FloorPlan, bench_count, bleachers_width }
+import ../layout/floor_plan { Berth, FloorPlan, bench_count, bleachers_width }
 import ../rules/gym { Gym }
 import ../rules/mascots { Mascot }
 
@@ -7,7 +7,7 @@ pub view Court(plan: FloorPlan, gym: Gym) {
   <Floorboards plan={plan}/>
   <Markings plan={plan} minimum={gym.minimum}/>
   for mascot in plan.corners {
-    <Mat plan={plan} mascot={mascot} is_open={gym.open.has(mascot)}/>
+    <Mat plan={plan} mascot={mascot} gym={gym}/>
   }
   <Bleachers plan={plan}/>
 }
@@ -38,14 +38,15 @@ view Markings(plan: FloorPlan, minimum: Int) {
 }
 
 // The patch of floor where a mascot's crowd gathers. A cone stands on it while it's shut.
-view Mat(plan: FloorPlan, mascot: Mascot, is_open: Bool) {
+view Mat(plan: FloorPlan, mascot: Mascot, gym: Gym) {
+  live is_open = gym.open.has(mascot)
   live berth = plan.berth(mascot)
   live anchor = plan.anchor(:corner(mascot))
   live cone = @anchor.toward(plan.center(), if @berth.column == 1 { 0.26 } else { 0.17 })
 
-  <g class="mat team-{mascot.name}" class.shut={not is_open}>
-    <circle cx={@anchor.x} cy={@anchor.y} r={if @berth.column == 1 { 135 } else { 175 }}/>
-    if not is_open {
+  <g class="mat team-{mascot.name}" class.shut={not @is_open}>
+    <circle cx={@anchor.x} cy={@anchor.y} r={mat_radius(gym.crowd(mascot), @berth)}/>
+    if not @is_open {
       <g class="cone" transform="translate({@cone.svg()})">
         <path d="M-4 -22h8l11 38h-30z" fill="#ff7a29"/>
         <path d="M-7.5 -9h15l2.8 10h-20.6z" fill="#fff"/>
@@ -53,6 +54,12 @@ view Mat(plan: FloorPlan, mascot: Mascot, is_open: Bool) {
       </g>
     }
   </g>
+}
+
+// A mat grows to hold a big crowd. It's a half circle in the middle of a wall, and a quarter at the
+// end.
+fn mat_radius(crowd: Int, berth: Berth) -> F64 {
+  (if berth.column == 1 { 36.0 } else { 48.0 }) * F64(max(crowd, 13)).sqrt()
 }
 
 view Bleachers(plan: FloorPlan) {

@@ -36,6 +36,7 @@ pub view Crowd(game: game, spots: [Point]) {
       }
       transform="translate({spots[i].svg()})"
       data-tip={introduce(i, student)}
+      data-tip-side="top"
       on.pointerenter={game.shine_on(@cliques[i])}
       on.pointerleave={game.shine_on(none)}
     >

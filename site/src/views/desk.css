@@ -3,12 +3,12 @@
   flex-wrap: wrap;
   align-items: center;
   justify-content: space-between;
-  gap: 10px 16px;
+  gap: 10px 12px;
 }
 
 .minimums {
   display: grid;
-  flex: 1 1 28rem;
+  flex: 1 1 25rem;
   grid-template-columns: auto repeat(12, minmax(0, 1fr));
   align-items: center;
   gap: 3px;

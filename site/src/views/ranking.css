@@ -10,6 +10,7 @@ li {
   margin: 0;
   border-radius: 50%;
   background: color-mix(in srgb, var(--team) 20%, white);
+  box-shadow: inset 0 0 0 1.5px var(--team);
   transition: box-shadow 0.3s, background 0.3s;
 }
 

@@ -14,7 +14,7 @@ pub view Result(meeting: Meeting, on.close, on.replay, children: view()) {
     <header>
       <Portrait mascot={@underdog} class="winner"/>
       <div>
-        <h2>"The {@underdog.title} win!"</h2>
+        <h2 tabindex="-1" autofocus>"The {@underdog.title} win!"</h2>
         <p class="verdict">{verdict(meeting)}</p>
       </div>
       <Stars earned={stars_for(meeting.rulings_made(), meeting.puzzle.par)} class="award"/>
