@@ -31,6 +31,8 @@ pub fn Meeting.counts(self) -> List<Count> { @rounds.flat_map(round => round.cou
 pub fn Meeting.allows(self, ruling: Ruling) -> Bool { is_in_order(@puzzle, @gym(), ruling) }
 
 pub fn Meeting.is_won(self) -> Bool {
+  claim result == @gym().is_led_by(@puzzle.underdog)
+
   // The underdog never wins with a corner that should have dissolved, or while a rival is as big.
   claim if result { @gym().crowd(@puzzle.underdog) >= @gym().minimum }
   claim if result {
@@ -46,6 +48,7 @@ pub fn Meeting.is_won(self) -> Bool {
 pub fn Meeting.rule(edit self, ruling: Ruling) -> ignorable Bool {
   claim result == old @allows(ruling)
   claim if not result { identical(self, old self) }
+  claim identical(@puzzle, old @puzzle)
   claim if result {
     @rulings_made() == old @rulings_made() + 1
       and identical(@rounds[..@rounds.size - 1], (old @rounds)[..])
@@ -63,6 +66,7 @@ pub fn Meeting.rule(edit self, ruling: Ruling) -> ignorable Bool {
 // Takes back the last ruling, if there is one, with everything that it set off.
 pub fn Meeting.undo(edit self) {
   claim identical(@rounds[..], (old @rounds)[..max(1, old @rounds.size - 1)])
+  claim identical(@puzzle, old @puzzle)
 
   if @rounds.size > 1 { @rounds.truncate(@rounds.size - 1) }
 }

@@ -1,4 +1,5 @@
 import ./helpers { small_puzzle }
+import ./rulings { choices }
 
 // The crowds of the Bears, the Sharks, the Snails and the Tigers.
 fn crowds(meeting: Meeting) -> List<Int> {
@@ -38,7 +39,7 @@ test "a dissolved corner stays shut until it's reopened, and dissolves again if 
   expect crowds(meeting) == [4, 0, 8, 7] and meeting.is_won()
 }
 
-test "a ruling that's out of order is refused" (ruling: Ruling) {
+test "only a ruling that's in order is offered or taken" (ruling: Ruling) {
   var meeting = Meeting(small_puzzle())
   is_allowed = match ruling {
     :close(mascot) => mascot is :bears | :sharks | :snails
@@ -46,6 +47,7 @@ test "a ruling that's out of order is refused" (ruling: Ruling) {
     :set_minimum(minimum) => minimum != 2
   }
 
+  expect choices(meeting.puzzle, meeting.gym()).has(ruling) == is_allowed
   expect meeting.rule(ruling) == is_allowed
 }
 
