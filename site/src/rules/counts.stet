@@ -41,8 +41,9 @@ pub fn Round.new(take first: Count) -> Round {
   var gym = first.gym
   var counts: List<Count> = [first]
   while gym.smallest() is some(mascot) and gym.crowd(mascot) < gym.minimum {
-    invariant counts.size >= 1 and identical(counts[0], old first)
     invariant identical(counts[counts.size - 1].gym, gym)
+
+    // Every recount so far was fair, and each leaves one corner fewer.
     invariant every i in 1..counts.size { is_fair_recount(counts[i - 1].gym, counts[i]) }
     decreases gym.open.size
 

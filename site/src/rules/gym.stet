@@ -64,14 +64,4 @@ pub proof fn everyone_is_counted_once(gym: Gym) {
   claim Mascot.all.sum(mascot => gym.crowd(mascot)) + gym.heads(:bleachers)
     == gym.roll.students.size
   claim every mascot: Mascot { gym.open.has(mascot) or gym.crowd(mascot) == 0 }
-
-  places_add_up(gym.places)
-}
-
-proof fn places_add_up(places: [Place]) {
-  claim Mascot.all.sum(mascot => places.count(place => place == :corner(mascot)))
-      + places.count(place => place == :bleachers)
-    == places.size
-
-  if places.size > 0 { places_add_up(places[..places.size - 1]) }
 }

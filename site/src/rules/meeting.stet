@@ -31,15 +31,16 @@ pub fn Meeting.counts(self) -> List<Count> { @rounds.flat_map(round => round.cou
 pub fn Meeting.allows(self, ruling: Ruling) -> Bool { is_in_order(@puzzle, @gym(), ruling) }
 
 pub fn Meeting.is_won(self) -> Bool {
-  claim result == @gym().is_led_by(@puzzle.underdog)
-
-  // The underdog never wins with a corner that should have dissolved, or while a rival is as big.
-  claim if result { @gym().crowd(@puzzle.underdog) >= @gym().minimum }
-  claim if result {
-    every rival in @gym().open {
-      rival == @puzzle.underdog or @gym().crowd(rival) < @gym().crowd(@puzzle.underdog)
-    }
+  spec gym = @gym()
+  spec underdog = @puzzle.underdog
+  spec is_biggest = every rival in gym.open {
+    rival == underdog or gym.crowd(rival) < gym.crowd(underdog)
   }
+
+  claim result == (gym.open.has(underdog) and is_biggest)
+
+  // The underdog never wins with a corner that should have dissolved.
+  claim if result { gym.crowd(underdog) >= gym.minimum }
 
   @gym().is_led_by(@puzzle.underdog)
 }
