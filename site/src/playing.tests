@@ -21,14 +21,23 @@ pub fn tallies(tab: BrowserTab) -> Text {
   (tab.texts(css(".tally")) + tab.texts(css(".seated b"))).join(" ")
 }
 
+// The numbers in a path or a transform.
+pub fn numbers_in(attribute: Text?) -> List<F64> {
+  var text = attribute else panic("there's no such attribute")
+  for word in ["translate(", ")", "M", "L", "Q"] { text = text.replace(word, " ") }
+  text.split(' ').list().filter_map(word => word.to_float())
+}
+
+pub fn student_spot(tab: BrowserTab, position: Int) -> List<F64> {
+  numbers_in(tab.attribute(css(".student:nth-of-type({position + 1})"), "transform"))
+}
+
 // How many students are drawn in each sixth of a wide court, reading along the top wall and then
 // along the bottom one, and last how many are on the bleachers.
 pub fn drawn_crowds(tab: BrowserTab) -> List<Int> {
   var crowds = List.filled(7, 0)
-  for student in 1..=tab.count(css(".student")) {
-    transform = tab.attribute(css(".student:nth-of-type({student})"), "transform") else ""
-    numbers = transform.replace("translate(", "").replace(")", "").split(' ').list()
-    [x, y] = numbers.filter_map(number => number.to_float()) else panic("a student has no spot")
+  for student in 0..tab.count(css(".student")) {
+    [x, y] = student_spot(tab, student) else panic("a student has no spot")
     column = (x / 300.0).floor().to_int_clamped(0, 3)
     crowds[if column == 3 { 6 } else if y < 235.0 { column } else { column + 3 }] += 1
   }

@@ -1,6 +1,6 @@
-import test_tabs { wait }
+import test_tabs { css, wait }
 
-import ./playing { drawn_crowds, open_puzzle, rule, wait_for_count }
+import ./playing { drawn_crowds, numbers_in, open_puzzle, rule, student_spot, wait_for_count }
 
 with test_tabs
 
@@ -27,4 +27,25 @@ test "the bleachers hold everyone when the last corner shuts" {
   tab = open_puzzle(1)
   for corner in ["Snails", "Sharks", "Bears", "Tigers"] { rule(tab, "Close {corner}") }
   expect drawn_crowds(tab) == [0, 0, 0, 0, 0, 0, 28]
+}
+
+test "a follower's dotted line leads to their friend" {
+  tab = open_puzzle(3)
+  rule(tab, "Close Wolves")
+
+  // The seventh follower is Bao, who comes just after Zoe on the roll.
+  expect tab.count(css(".tether")) == 12
+  expect numbers_in(tab.attribute(css(".tether:nth-of-type(7)"), "d"))
+    == student_spot(tab, 27) + student_spot(tab, 26)
+}
+
+test "each banner hangs beside its own crowd" {
+  tab = open_puzzle(3)
+  for (team, student) in [
+    ("bears", 1), ("dragons", 13), ("sloths", 18), ("tigers", 21), ("wolves", 27),
+  ] {
+    banner = tab.bounding_box(css(".banner.team-{team}"))
+    figure = tab.bounding_box(css(".student:nth-of-type({student})"))
+    expect banner.x < figure.x < banner.x + banner.width and (banner.y - figure.y).abs() < 150.0
+  }
 }

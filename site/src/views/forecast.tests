@@ -1,6 +1,6 @@
 import test_tabs { css }
 
-import ../playing { open_puzzle, rule, tallies }
+import ../playing { numbers_in, open_puzzle, rule, tallies }
 
 with test_tabs
 
@@ -29,4 +29,14 @@ test "the forecast goes once the ruling is made" {
   tab.hover(css("h1"))
   tab.hover("Reopen Bears")
   expect tab.texts(css(".arrow.team-bears")) == ["7", "4"]
+}
+
+test "an arrow runs from the corner that's closing toward the one that gains" {
+  tab = open_puzzle(1)
+  tab.hover("Close Sharks")
+
+  // The court is 900 by 470, with the Sharks at the top right and the Snails at the bottom left.
+  [tail_x, tail_y, _, _, tip_x, tip_y] =
+    numbers_in(tab.attribute(css(".shaft"), "d")) else panic("no arrow")
+  expect tail_x > 600.0 and tail_y < 235.0 and tip_x < 300.0 and tip_y > 235.0
 }

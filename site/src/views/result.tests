@@ -1,6 +1,6 @@
 import test_tabs { BrowserTab, css, wait }
 
-import ../playing { announcement, open_puzzle, rule, tallies, wait_for_count }
+import ../playing { announcement, numbers_in, open_puzzle, rule, tallies, wait_for_count }
 
 with test_tabs
 
@@ -79,4 +79,18 @@ test "undoing a win during the cheering brings up no result" {
   tab.click("Undo")
   wait_for_count()
   expect not tab.is_visible("The Snails win!") and not tab.is_disabled("Close Sharks")
+}
+
+test "threads have their students' colors, and a bar is as tall as its crowd" {
+  tab = open_puzzle(1)
+  rule(tab, "Close Sharks")
+  colors =
+    ["bears", "sharks", "snails", "tigers"].map(team => tab.count(css(".threads .team-{team}")))
+  expect colors == [11, 8, 4, 5]
+
+  // Here a thread is 7 pixels thick, and a bar has one to spare at each end.
+  heights = [1, 2].flat_map(
+    i => numbers_in(tab.attribute(css(".lane.team-snails .stop:nth-of-type({i})"), "height"))
+  )
+  expect heights == [30.0, 86.0]
 }
