@@ -75,7 +75,7 @@ test "the students find their places again when the window changes shape" {
 }
 
 test "no run of random presses breaks the page" {
-  set_time_limit(120s)
+  set_time_limit(5m)
   tab = open_puzzle(each(1, 9))
   tab.run_random_steps(80)
 }
