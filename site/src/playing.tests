@@ -1,6 +1,8 @@
 // Steps and readings that the page tests share.
 import test_tabs { BrowserTab, css, open_tab, wait }
 
+import ./rules/counts { Ruling }
+
 pub fn open_puzzle(number: Int) -> BrowserTab {
   tab = open_tab("/?puzzle={number}")
   tab.set_frame_rate(4)
@@ -14,6 +16,14 @@ pub fn wait_for_count() { wait(15s) }
 pub fn rule(tab: BrowserTab, button: Str) {
   tab.click(button)
   wait_for_count()
+}
+
+pub fn button_for(ruling: Ruling) -> Text {
+  match ruling {
+    :close(mascot) => "Close {mascot.title}"
+    :reopen(mascot) => "Reopen {mascot.title}"
+    :set_minimum(minimum) => "Set the minimum to {minimum}"
+  }
 }
 
 // What each banner says, in alphabetical order, and then the number on the bleachers.

@@ -1,11 +1,40 @@
 import test_tabs { BrowserTab, css, open_tab }
 
-import ./playing { open_puzzle, rule, tallies, wait_for_count }
+import ./playing { button_for, open_puzzle, rule, tallies, wait_for_count }
+import ./puzzles/agenda { solutions }
 
 with test_tabs
 
 fn stars_on_link(tab: BrowserTab, number: Int) -> Int {
   tab.count(css("nav a:nth-child({number}) .earned"))
+}
+
+fn stars_on_links(tab: BrowserTab) -> List<Int> {
+  List.filled_by(10, i => stars_on_link(tab, i + 1))
+}
+
+fn win(tab: BrowserTab, number: Int) {
+  for ruling in solutions[number - 1] { rule(tab, button_for(ruling)) }
+}
+
+test "a win earns stars for its own puzzle, and for no other" {
+  set_time_limit(120s)
+  number = each(1..=10)
+  tab = open_puzzle(number)
+  win(tab, number)
+  tab.reload()
+  expect stars_on_links(tab) == List.filled_by(10, i => if i + 1 == number { 3 } else { 0 })
+}
+
+test "wins in two tabs are both kept" {
+  (one, other) = (open_puzzle(1), open_puzzle(2))
+  one.click("Close Sharks")
+  other.click("Set the minimum to 8")
+  wait_for_count()
+  for tab in [one, other] {
+    tab.reload()
+    expect stars_on_links(tab) == [3, 3, 0, 0, 0, 0, 0, 0, 0, 0]
+  }
 }
 
 test "a puzzle keeps its best score, which a worse one doesn't replace" {
@@ -53,4 +82,17 @@ test "scores that can't be read don't stop the game" {
   tab.reload()
   rule(tab, "Close Sharks")
   expect stars_on_link(tab, 1) == 3
+}
+
+test "scores from an earlier visit count, and with all ten won the page opens at the first" {
+  tab = open_puzzle(3)
+  tab.store(
+    :local,
+    "corners-of-the-gym",
+    `{"best":{"snails":1,"pigeons":2,"sloths":4,"geese":2,"potatoes":3,"pickles":9,`
+      + `"moths":3,"axolotls":4,"blobfish":4,"toasters":6}}`,
+  )
+  tab.visit("/")
+  expect stars_on_links(tab) == [3, 2, 1, 3, 2, 1, 3, 2, 3, 2]
+  expect tab.is_visible("Elect the Snails")
 }

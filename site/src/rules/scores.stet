@@ -7,7 +7,11 @@ pub Scores is Json
 
 pub fn Scores.record(edit self, puzzle: Str, rulings: Int) {
   claim @best.get(puzzle) == min(rulings, (old @best).get(puzzle) else rulings)
-  claim every other, score in old @best { other == puzzle or @best.get(other) == score }
+
+  // Every other puzzle keeps its score, or stays without one.
+  claim every other: Text {
+    other == puzzle or @best.get(other) == (old @best).get(other)
+  }
 
   @best[puzzle] = min(rulings, @best.get(puzzle) else rulings)
 }
@@ -15,6 +19,10 @@ pub fn Scores.record(edit self, puzzle: Str, rulings: Int) {
 pub const most_stars = 3
 
 pub fn stars_for(rulings: Int, par: Int) -> Int {
+  claim 1 <= result <= 3
+  claim (result == 3) == (rulings <= par)
+  claim (result == 2) == (rulings - par == 1)
+
   if rulings <= par { most_stars } else if rulings == par + 1 { 2 } else { 1 }
 }
 
