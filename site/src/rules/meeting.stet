@@ -2,7 +2,7 @@
 import ./counts { Count, Round, Ruling }
 import ./gym { Gym }
 import ./puzzle { Puzzle }
-import ./rulings { carry_out, is_carried_out, is_in_order }
+import ./rulings { carry_out, is_carried_out, is_in_order, is_out_of_order }
 
 pub type Meeting { pub readonly puzzle: Puzzle, pub readonly rounds: List<Round> }
   claim @rounds.size >= 1
@@ -13,7 +13,7 @@ spec fn follows(puzzle: Puzzle, earlier: Round, later: Round) -> Bool {
   first = later.counts[0]
   :ruled(ruling) = first.cause else return false
 
-  is_in_order(puzzle, earlier.outcome(), ruling)
+  not is_out_of_order(puzzle, earlier.outcome(), ruling)
     and is_carried_out(ruling, earlier.outcome(), first.gym)
 }
 
@@ -48,6 +48,7 @@ pub fn Meeting.is_won(self) -> Bool {
 // Returns false, and costs nothing, if the ruling is out of order.
 pub fn Meeting.rule(edit self, ruling: Ruling) -> ignorable Bool {
   claim result == old @allows(ruling)
+  claim result == not is_out_of_order(@puzzle, old @gym(), ruling)
   claim if not result { identical(self, old self) }
   claim identical(@puzzle, old @puzzle)
   claim if result {

@@ -34,8 +34,18 @@ pub data Puzzle {
   cliques: List<Clique>,
 }
 
+pub spec fn is_on_ballot(puzzle: Puzzle, mascot: Mascot) -> Bool {
+  mascot == puzzle.underdog or puzzle.rivals.has(mascot)
+}
+
+pub spec fn keeps_to_ballot(puzzle: Puzzle, gym: Gym) -> Bool {
+  every mascot in gym.open { is_on_ballot(puzzle, mascot) }
+}
+
 // The mascots on the ballot, in alphabetical order.
 pub fn Puzzle.corners(self) -> List<Mascot> {
+  claim every mascot: Mascot { result.has(mascot) == is_on_ballot(self, mascot) }
+
   Mascot.all.filter(mascot => mascot == @underdog or @rivals.has(mascot))
 }
 

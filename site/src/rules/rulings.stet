@@ -2,10 +2,35 @@
 import ./counts { Ruling }
 import ./gym { Gym, highest_minimum }
 import ./mascots { Mascot }
-import ./puzzle { Puzzle }
+import ./puzzle { Puzzle, is_on_ballot, keeps_to_ballot }
+
+// The underdog's corner is open, and has more people than each of the others.
+pub spec fn is_elected(puzzle: Puzzle, gym: Gym) -> Bool {
+  gym.open.has(puzzle.underdog) and every rival in gym.open {
+    rival == puzzle.underdog or gym.crowd(rival) < gym.crowd(puzzle.underdog)
+  }
+}
+
+// These are the only reasons for which a ruling may be refused.
+pub spec fn is_out_of_order(puzzle: Puzzle, gym: Gym, ruling: Ruling) -> Bool {
+  is_elected(puzzle, gym)
+    or changes_nothing(gym, ruling)
+    or (ruling is :close(closing) and puzzle.principals_pick == closing)
+    or (ruling is :reopen(opening) and not is_on_ballot(puzzle, opening))
+}
+
+pub spec fn changes_nothing(gym: Gym, ruling: Ruling) -> Bool {
+  match ruling {
+    :close(mascot) => not gym.open.has(mascot)
+    :reopen(mascot) => gym.open.has(mascot)
+    :set_minimum(minimum) => minimum == gym.minimum
+  }
+}
 
 // A ruling has to change something, and none can be made once the underdog has won.
 pub fn is_in_order(puzzle: Puzzle, gym: Gym, ruling: Ruling) -> Bool {
+  claim result == not is_out_of_order(puzzle, gym, ruling)
+
   if gym.is_led_by(puzzle.underdog) { return false }
 
   match ruling {
@@ -19,9 +44,37 @@ pub fn is_in_order(puzzle: Puzzle, gym: Gym, ruling: Ruling) -> Bool {
 
 // Every ruling that's in order.
 pub fn choices(puzzle: Puzzle, gym: Gym) -> List<Ruling> {
+  claim every ruling in result { not is_out_of_order(puzzle, gym, ruling) }
+  claim if keeps_to_ballot(puzzle, gym) {
+    every ruling: Ruling { result.has(ruling) or is_out_of_order(puzzle, gym, ruling) }
+  }
+
   var rulings = List<Ruling>()
-  for mascot in puzzle.corners() { rulings.extend([:close(mascot), :reopen(mascot)]) }
-  for minimum in 1..=highest_minimum { rulings.push(:set_minimum(minimum)) }
+  corners = puzzle.corners()
+  for done, mascot in corners {
+    invariant every listed in corners[..done] {
+      rulings.has(:close(listed)) and rulings.has(:reopen(listed))
+    }
+
+    rulings.extend([:close(mascot), :reopen(mascot)])
+  }
+
+  for minimum in 1..highest_minimum + 1 {
+    invariant every listed in corners {
+      rulings.has(:close(listed)) and rulings.has(:reopen(listed))
+    }
+
+    invariant every lower in 1..minimum { rulings.has(:set_minimum(lower)) }
+
+    rulings.push(:set_minimum(minimum))
+  }
+
+  prove every ruling: Ruling {
+    if keeps_to_ballot(puzzle, gym) { rulings.has(ruling) or is_out_of_order(puzzle, gym, ruling) }
+  } by {
+    cases ruling
+  }
+
   rulings.filter(ruling => is_in_order(puzzle, gym, ruling))
 }
 
