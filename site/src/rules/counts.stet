@@ -34,6 +34,12 @@ pub type Round { pub readonly counts: List<Count> }
   claim every i in 1..@counts.size { is_fair_recount(@counts[i - 1].gym, @counts[i]) }
   claim is_settled(@counts[@counts.size - 1].gym)
 
+  // Dissolving never changes a student, and never opens a corner.
+  claim every count in @counts {
+    identical(count.gym.roll, @counts[0].gym.roll)
+      and every mascot in count.gym.open { @counts[0].gym.open.has(mascot) }
+  }
+
 pub fn Round.new(take first: Count) -> Round {
   claim identical(result.counts[0], old first)
   claim terminates

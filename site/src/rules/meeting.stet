@@ -1,12 +1,22 @@
 // One attempt at a puzzle: the opening count, and a round for each ruling since.
 import ./counts { Count, Round, Ruling }
 import ./gym { Gym }
-import ./puzzle { Puzzle }
+import ./puzzle { Puzzle, is_opening_gym, keeps_to_ballot }
 import ./rulings { carry_out, is_carried_out, is_in_order, is_out_of_order }
 
 pub type Meeting { pub readonly puzzle: Puzzle, pub readonly rounds: List<Round> }
   claim @rounds.size >= 1
+  claim @rounds[0].counts[0].cause == :opening
+  claim is_opening_gym(@puzzle, @rounds[0].counts[0].gym)
   claim every i in 1..@rounds.size { follows(@puzzle, @rounds[i - 1], @rounds[i]) }
+
+  // Whatever the chair rules, no student is added, lost or changed, and no stray corner opens.
+  claim every round in @rounds {
+    every count in round.counts {
+      identical(count.gym.roll, @rounds[0].counts[0].gym.roll)
+        and keeps_to_ballot(@puzzle, count.gym)
+    }
+  }
 
 // A round begins with a ruling that was in order, made on the gym that the round before it left.
 spec fn follows(puzzle: Puzzle, earlier: Round, later: Round) -> Bool {
@@ -18,6 +28,8 @@ spec fn follows(puzzle: Puzzle, earlier: Round, later: Round) -> Bool {
 }
 
 pub fn Meeting.new(take puzzle: Puzzle) -> Meeting {
+  claim identical(result.puzzle, old puzzle) and result.rounds.size == 1
+
   opening = Round(Count { cause: :opening, gym: puzzle.opening_gym() })
   Meeting { puzzle, rounds: [opening] }
 }
