@@ -1,6 +1,8 @@
 import test_tabs { wait }
 
 import ./playing { announcement, open_puzzle, rule, tallies }
+import ./rules/helpers { small_puzzle }
+import ./rules/meeting { Meeting }
 
 with test_tabs
 
@@ -39,4 +41,22 @@ test "the announcer explains a tie" {
   expect announcement(tab)
     == "The Moths dissolve, with 4 of the 5 they need."
       + " Ties go in alphabetical order. Off they go: 4 to the Wolves."
+}
+
+test "the announcer says when a minimum leaves nobody short" {
+  tab = open_puzzle(2)
+  rule(tab, "Set the minimum to 3")
+  expect announcement(tab) == "You set the minimum to 3. No open corner is short."
+}
+
+test "the minutes say when a corner draws nobody, and when its going moves nobody" {
+  var puzzle = small_puzzle()
+  puzzle.rivals.push(:wolves)
+  puzzle.closed.push(:wolves)
+  var meeting = Meeting(puzzle)
+  meeting.rule(:reopen(:wolves))
+  expect minutes_of(meeting.counts())[1..].map(minute => "{minute.event} {minute.effect}") == [
+    "You reopen the Wolves. Nobody comes.",
+    "The Wolves dissolve, with 0 of the 2 they need. Nobody moves.",
+  ]
 }

@@ -1,6 +1,6 @@
 // How the gym settles: corners that are too small dissolve one at a time, with a recount after
 // each.
-import ./gym { Gym, Minimum, is_smallest }
+import ./gym { Gym, Minimum, alike_gyms_place_alike, is_alike, is_smallest }
 import ./mascots { Mascot }
 
 pub type Ruling = close(Mascot) | reopen(Mascot) | set_minimum(Minimum)
@@ -62,6 +62,44 @@ pub fn Round.new(take first: Count) -> Round {
 
 // The gym when nothing is left to dissolve.
 pub fn Round.outcome(self) -> read Gym { @counts[@counts.size - 1].gym }
+
+// The rules leave no choice: rounds that begin alike are alike at every count.
+pub proof fn alike_rounds_go_alike(one: Round, other: Round) {
+  require is_alike(one.counts[0].gym, other.counts[0].gym)
+
+  claim one.counts.size == other.counts.size
+  claim every i in 0..one.counts.size { is_alike(one.counts[i].gym, other.counts[i].gym) }
+
+  shared = min(one.counts.size, other.counts.size)
+  prove every i in 0..shared { is_alike(one.counts[i].gym, other.counts[i].gym) } by {
+    alike_at(one, other, i)
+  }
+
+  alike_gyms_place_alike(one.counts[shared - 1].gym, other.counts[shared - 1].gym)
+}
+
+proof fn alike_at(one: Round, other: Round, i: Int) {
+  require is_alike(one.counts[0].gym, other.counts[0].gym)
+  require 0 <= i < min(one.counts.size, other.counts.size)
+
+  claim is_alike(one.counts[i].gym, other.counts[i].gym)
+
+  if i > 0 {
+    alike_at(one, other, i - 1)
+    alike_recounts(one.counts[i - 1].gym, one.counts[i], other.counts[i - 1].gym, other.counts[i])
+  }
+}
+
+proof fn alike_recounts(one: Gym, after_one: Count, other: Gym, after_other: Count) {
+  require is_alike(one, other)
+  require is_fair_recount(one, after_one) and is_fair_recount(other, after_other)
+
+  claim is_alike(after_one.gym, after_other.gym)
+
+  alike_gyms_place_alike(one, other)
+  prove every mascot: Mascot { one.crowd(mascot) == other.crowd(mascot) }
+  prove after_one.cause == after_other.cause
+}
 
 // Whether a corner that's shut got that way by dissolving, and not by being closed.
 pub fn was_dissolved(counts: [Count], mascot: Mascot) -> Bool {

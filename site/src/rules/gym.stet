@@ -65,3 +65,20 @@ pub proof fn everyone_is_counted_once(gym: Gym) {
     == gym.roll.students.size
   claim every mascot: Mascot { gym.open.has(mascot) or gym.crowd(mascot) == 0 }
 }
+
+// The two gyms have the same students, minimum and open corners, though they may list those corners
+// in different orders.
+pub spec fn is_alike(one: Gym, other: Gym) -> Bool {
+  identical(one.roll, other.roll)
+    and one.minimum == other.minimum
+    and every mascot: Mascot { one.open.has(mascot) == other.open.has(mascot) }
+}
+
+// Where people stand depends on which corners are open, and not on how that came about.
+pub proof fn alike_gyms_place_alike(one: Gym, other: Gym) {
+  require is_alike(one, other)
+
+  claim identical(one.places, other.places)
+
+  prove every student in 0..one.places.size { one.places[student] == other.places[student] }
+}

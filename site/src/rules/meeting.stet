@@ -2,7 +2,7 @@
 import ./counts { Count, Round, Ruling }
 import ./gym { Gym }
 import ./puzzle { Puzzle, is_opening_gym, keeps_to_ballot }
-import ./rulings { carry_out, is_carried_out, is_in_order, is_out_of_order }
+import ./rulings { is_carried_out, is_in_order, is_out_of_order, round_of }
 
 pub type Meeting { pub readonly puzzle: Puzzle, pub readonly rounds: List<Round> }
   claim @rounds.size >= 1
@@ -73,7 +73,7 @@ pub fn Meeting.rule(edit self, ruling: Ruling) -> ignorable Bool {
   claim if ruling is :close(mascot) and @puzzle.principals_pick == mascot { not result }
 
   if not @allows(ruling) { return false }
-  @rounds.push(Round(Count { cause: :ruled(ruling), gym: carry_out(ruling, @gym()) }))
+  @rounds.push(round_of(ruling, @gym()))
   true
 }
 

@@ -1,5 +1,5 @@
 // What the chair may rule, and what a ruling does.
-import ./counts { Ruling }
+import ./counts { Count, Round, Ruling }
 import ./gym { Gym, highest_minimum }
 import ./mascots { Mascot }
 import ./puzzle { Puzzle, is_on_ballot, keeps_to_ballot }
@@ -96,4 +96,16 @@ pub fn carry_out(ruling: Ruling, gym: Gym) -> Gym {
     :reopen(mascot) => Gym(gym.roll, gym.open + [mascot], gym.minimum)
     :set_minimum(minimum) => Gym(gym.roll, gym.open, minimum)
   }
+}
+
+// The round begins with this ruling, made on this gym.
+pub spec fn is_round_of(ruling: Ruling, before: Gym, round: Round) -> Bool {
+  round.counts[0].cause == :ruled(ruling) and is_carried_out(ruling, before, round.counts[0].gym)
+}
+
+// Carries out a ruling, and lets the gym settle.
+pub fn round_of(ruling: Ruling, gym: Gym) -> Round {
+  claim is_round_of(ruling, gym, result)
+
+  Round(Count { cause: :ruled(ruling), gym: carry_out(ruling, gym) })
 }

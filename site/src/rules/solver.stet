@@ -1,9 +1,9 @@
 // Finds the fewest rulings that elect the underdog, by a breadth-first search.
-import ./counts { Count, Round, Ruling }
+import ./counts { Ruling }
 import ./gym { Gym }
 import ./mascots { Mascot }
 import ./puzzle { Puzzle }
-import ./rulings { carry_out, choices }
+import ./rulings { choices, round_of }
 
 data Attempt { gym: Gym, plan: List<Ruling> }
 
@@ -21,7 +21,7 @@ pub fn shortest_plan(puzzle: Puzzle, start: Gym) -> List<Ruling>? {
   waiting.push_back(Attempt { gym: start, plan: [] })
   while waiting.pop_front() is some(attempt) {
     for ruling in choices(puzzle, attempt.gym) {
-      round = Round(Count { cause: :ruled(ruling), gym: carry_out(ruling, attempt.gym) })
+      round = round_of(ruling, attempt.gym)
       gym = round.outcome()
       if seen.has(key_of(gym)) { continue }
 
