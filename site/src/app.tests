@@ -33,6 +33,22 @@ test "another school is a new puzzle, which its address brings back" {
   expect tab.texts(css("tbody tr")) == cliques
 }
 
+// These go through the address and the browser's own arithmetic, which schools.tests doesn't.
+test "a link that was sent to a friend shows the school that it always has" {
+  (number, title, underdog, crowds) = each(
+    ("7", "Elm Falls High", "Pickles", "11 8 5 4 7 3 0"),
+    ("-1", "Hazel Hill High", "Pickles", "Dissolved 7 6 9 6 20 0"),
+    ("9223372036854775807", "Alder Park High", "Axolotls", "5 7 5 4 12 13 0"),
+    ("-9223372036854775808", "Cedar Hill High", "Toasters", "12 5 8 10 6 5 0"),
+  )
+
+  tab = open_tab("/?school={number}")
+  tab.set_frame_rate(4)
+  wait_for_count()
+  expect tab.texts(css(".brief hgroup")) == ["{title} Elect the {underdog}"]
+  expect tallies(tab) == crowds
+}
+
 test "a win at another school earns no stars in the ten puzzles" {
   tab = open_puzzle(1)
   tab.visit("/?school=7")

@@ -1,4 +1,5 @@
-// Makes up a puzzle for any school number. The same number always gives the same puzzle.
+// Makes up a puzzle for any school number. The same number always gives the same puzzle, and links
+// that have been shared rely on that, so keep these lists and the order of the draws as they are.
 import random { Rng }
 
 import ../layout/floor_plan { most_students }
@@ -6,10 +7,14 @@ import ../rules/mascots { Mascot }
 import ../rules/meeting { Meeting }
 import ../rules/puzzle { Clique, Puzzle }
 import ../rules/solver { shortest_plan }
-import ./agenda
 
 const favorites: List<Mascot> = [:bears, :dragons, :sharks, :tigers, :wolves]
 const clique_count = 9
+
+// This is its own list so that the ten puzzles can be reordered, or added to.
+const underdogs: List<Mascot> = [
+  :snails, :pigeons, :sloths, :geese, :potatoes, :pickles, :moths, :axolotls, :blobfish, :toasters,
+]
 
 const clique_names: List<Text> = [
   "Anime club", "Art club", "Chess club", "Cheer squad", "Choir", "Debate team", "Drama club",
@@ -41,7 +46,7 @@ fn par_if_worthwhile(puzzle: Puzzle) -> Int? {
 }
 
 fn draw_school(edit rng: Rng) -> Puzzle {
-  underdog = pick(edit rng, agenda.puzzles.map(puzzle => puzzle.underdog))
+  underdog = pick(edit rng, underdogs)
   corners = favorites + [underdog]
   principals_pick = if rng.below(2) == 0 { some(pick(edit rng, favorites)) } else { none }
 

@@ -1,3 +1,6 @@
+import codec
+import sha256
+
 test "any school fits the gym, and can be won in its par" {
   set_time_limit(120s)
   for number in List.filled_by(30, i => i + 1) + [0, -1, Int.max_value(), Int.min_value()] {
@@ -12,4 +15,47 @@ test "any school fits the gym, and can be won in its par" {
 
 test "a number always gives the same school, and its neighbor gives another" {
   expect school(7) == school(7) and school(7).cliques != school(8).cliques
+}
+
+fn titles(ranking: [Mascot]) -> Text { ranking.map(mascot => mascot.title).join(" ") }
+
+// All that a school's address decides. The story is left out, so that it can be reworded.
+fn description(puzzle: Puzzle) -> Text {
+  var lines: List<Text> = [
+    "{puzzle.title}: the {puzzle.underdog.title} in {puzzle.par}, against {titles(puzzle.rivals)}",
+    "Minimum {puzzle.minimum}, {puzzle.closed.size} closed, "
+      + "principal's pick {puzzle.principals_pick?.title else "none"}",
+  ]
+
+  for clique in puzzle.cliques {
+    followers = clique.followers.map(ranking => " + {titles(ranking)}").join("")
+    lines.push("{clique.name}, {clique.size}: {titles(clique.ranking)}{followers}")
+  }
+
+  lines.join("\n")
+}
+
+// People have sent these addresses to their friends. If one of the next two tests fails, mend the
+// code and not the test, since the change would give an old link a different puzzle.
+test "school 7 is the one that it has always been" {
+  expect description(school(7)) == """
+    Elm Falls High: the Pickles in 3, against Bears Dragons Sharks Tigers Wolves
+    Minimum 2, 0 closed, principal's pick none
+    Skaters, 5: Bears Tigers + Tigers Dragons
+    Football team, 2: Bears Sharks
+    Yearbook, 2: Bears Pickles + Pickles Dragons
+    Art club, 2: Dragons Sharks + Sharks Tigers + Tigers Wolves
+    Marching band, 3: Dragons Sharks + Bears Sharks
+    Choir, 5: Pickles Wolves
+    Mathletes, 3: Sharks Wolves + Bears Pickles
+    Track team, 5: Tigers Dragons Wolves + Sharks Pickles + Wolves Bears
+    Chess club, 2: Wolves Tigers + Dragons Sharks
+    """
+}
+
+test "200 schools, from number 1 to 999,976, are the ones that they have always been" {
+  set_time_limit(120s)
+  descriptions = List.filled_by(200, i => description(school(1 + i * 5025)))
+  expect codec.hex(sha256.sha256(descriptions.join("\n")))
+    == "0d87186f3e8fd1e458097ce6b2a7df9de6ae771e18aab1dea6e3d840dce8c057"
 }
