@@ -1,36 +1,81 @@
 // Finds the fewest rulings that elect the underdog, by a breadth-first search.
-import ./counts { Ruling }
-import ./gym { Gym }
+import ./counts { Round, Ruling, alike_rounds_go_alike }
+import ./gym { Gym, alike_gyms_place_alike, is_alike }
 import ./mascots { Mascot }
-import ./puzzle { Puzzle }
-import ./rulings { choices, round_of }
+import ./plans { is_hopeless, is_step, leads_to, needs_at_least, wins }
+import ./puzzle { Puzzle, keeps_to_ballot }
+import ./rulings { choices, is_elected, is_out_of_order, is_round_of, round_of }
+
+part proofs/solver
 
 data Attempt { gym: Gym, plan: List<Ruling> }
 
+type Key = (List<Mascot>, Int)
+
 // The open corners and the minimum decide everything else about a gym.
-fn key_of(gym: Gym) -> (List<Mascot>, Int) {
+fn key_of(gym: Gym) -> Key {
+  claim is_key_of(result, gym)
+
   (gym.open.sorted_by(mascot => Int(mascot)), gym.minimum)
 }
 
 // Returns none if no rulings at all can win from here.
 pub fn shortest_plan(puzzle: Puzzle, start: Gym) -> List<Ruling>? {
+  proved require keeps_to_ballot(puzzle, start)
+
+  claim if result is some(plan) { wins(puzzle, start, plan) }
+  claim if result is some(plan) { needs_at_least(puzzle, start, plan.size) }
+  claim if result is none { is_hopeless(puzzle, start) }
+
+  prove leads_to(puzzle, start, [], start)
   if start.is_led_by(puzzle.underdog) { return [] }
 
   var seen = Set.of([key_of(start)])
-  var waiting = Deque<Attempt>()
-  waiting.push_back(Attempt { gym: start, plan: [] })
-  while waiting.pop_front() is some(attempt) {
-    for ruling in choices(puzzle, attempt.gym) {
+
+  // These are in the order that they were found, and those from `next` on have yet to be followed.
+  var attempts: List<Attempt> = [Attempt { gym: start, plan: [] }]
+  var next = 0
+  while next < attempts.size {
+    invariant 0 <= next <= attempts.size
+    invariant are_sound(puzzle, start, attempts) and are_seen(attempts, seen)
+    invariant next == attempts.size or are_in_order(attempts, attempts[next].plan.size + 1)
+    invariant are_followed(puzzle, attempts, next)
+
+    attempt = attempts[next]
+    spec depth = attempt.plan.size + 1
+    proof no_shorter_plan_wins(puzzle, start, attempts, next)
+    rulings = choices(puzzle, attempt.gym)
+    for tried, ruling in rulings {
+      invariant next < attempts.size and identical(attempts[next], attempt)
+      invariant are_sound(puzzle, start, attempts) and are_seen(attempts, seen)
+      invariant are_in_order(attempts, depth)
+      invariant are_followed(puzzle, attempts, next)
+      invariant every earlier in rulings[..tried] { is_tried(puzzle, attempts, attempt, earlier) }
+
       round = round_of(ruling, attempt.gym)
       gym = round.outcome()
-      if seen.has(key_of(gym)) { continue }
+      proof one_step_on(puzzle, start, attempt, ruling, round)
+      key = key_of(gym)
+      if seen.has(key) {
+        proof seen_is_reached(puzzle, start, attempts, seen, key, gym, depth)
+        proof outcome_settles_ruling(puzzle, attempts, attempt, ruling, round)
+        continue
+      }
 
       plan = attempt.plan + [ruling]
       if gym.is_led_by(puzzle.underdog) { return plan }
-      seen.add(key_of(gym))
-      waiting.push_back(Attempt { gym, plan })
+
+      spec (earlier_attempts, earlier_seen) = (attempts, seen)
+      seen.add(key)
+      attempts.push(Attempt { gym, plan })
+      proof nothing_is_forgotten(puzzle, earlier_attempts, attempts)
+      proof outcome_settles_ruling(puzzle, attempts, attempt, ruling, round)
     }
+
+    prove every ruling: Ruling { is_tried(puzzle, attempts, attempt, ruling) }
+    next += 1
   }
 
+  proof no_shorter_plan_wins(puzzle, start, attempts, next)
   none
 }
