@@ -2,12 +2,24 @@
 import ./minutes { ruling_words }
 import ./rules/counts { Ruling }
 import ./rules/meeting { Meeting }
+import ./rules/plans { is_hopeless, is_shortest_plan }
 import ./rules/solver { shortest_plan }
 
 pub data Hint { ruling: Ruling?, advice: Text }
 
 // Suggests the first ruling of a shortest way to win from where the meeting stands.
 pub fn hint_for(meeting: Meeting) -> Hint {
+  claim if result.ruling is some(suggested) {
+    any plan: List<Ruling> {
+      is_shortest_plan(meeting.puzzle, meeting.gym(), plan) and plan.first() == suggested
+    }
+  }
+
+  // The chair is only told to undo when nothing else will do.
+  claim if result.ruling is none {
+    meeting.is_won() or is_hopeless(meeting.puzzle, meeting.gym())
+  }
+
   plan = shortest_plan(meeting.puzzle, meeting.gym()) else []
   ruling = plan.first() else return Hint { ruling: none, advice: "It’s time to undo." }
 

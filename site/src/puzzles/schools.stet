@@ -4,9 +4,9 @@ import random { Rng }
 
 import ../layout/floor_plan { most_students }
 import ../rules/mascots { Mascot }
-import ../rules/meeting { Meeting }
-import ../rules/puzzle { Clique, Puzzle }
-import ../rules/solver { shortest_plan }
+import ../rules/plans { has_true_par }
+import ../rules/puzzle { Clique, Puzzle, total_heads }
+import ../rules/solver { opening_plan }
 
 const favorites: List<Mascot> = [:bears, :dragons, :sharks, :tigers, :wolves]
 const clique_count = 9
@@ -27,6 +27,9 @@ const landmarks: List<Text> = ["Creek", "Falls", "Grove", "Harbor", "Hill", "Par
 
 // Draws schools until one makes a good puzzle, which takes a handful of tries.
 pub fn school(number: Int) -> Puzzle {
+  claim has_true_par(result) and 2 <= result.par <= 4
+  claim total_heads(result.cliques) <= most_students
+
   var rng = random.new(number)
   loop {
     puzzle = draw_school(edit rng)
@@ -41,7 +44,7 @@ fn par_if_worthwhile(puzzle: Puzzle) -> Int? {
   gym = puzzle.opening_gym()
   if favorites.count(rival => gym.crowd(rival) > gym.crowd(puzzle.underdog)) < 3 { return none }
 
-  plan = try shortest_plan(puzzle, Meeting(puzzle).gym())
+  plan = try opening_plan(puzzle)
   if 2 <= plan.size <= 4 and plan.any(ruling => ruling is not :close(_)) { plan.size } else { none }
 }
 

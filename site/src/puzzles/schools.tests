@@ -1,6 +1,9 @@
 import codec
 import sha256
 
+import ../rules/meeting { Meeting }
+import ../rules/solver { shortest_plan }
+
 test "any school fits the gym, and can be won in its par" {
   set_time_limit(120s)
   for number in List.filled_by(30, i => i + 1) + [0, -1, Int.max_value(), Int.min_value()] {

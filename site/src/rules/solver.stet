@@ -1,8 +1,12 @@
 // Finds the fewest rulings that elect the underdog, by a breadth-first search.
 import ./counts { Round, Ruling, alike_rounds_go_alike }
-import ./gym { Gym, alike_gyms_place_alike, is_alike }
+import ./gym { Gym, is_alike }
 import ./mascots { Mascot }
-import ./plans { is_hopeless, is_step, leads_to, needs_at_least, wins }
+import ./meeting { Meeting }
+import ./plans {
+  alike_gyms_elect_alike, alike_gyms_step_alike, is_hopeless, is_step, leads_to, is_shortest_plan,
+  a_shortest_plan_sets_par, has_true_par, wins,
+}
 import ./puzzle { Puzzle, keeps_to_ballot }
 import ./rulings { choices, is_elected, is_out_of_order, is_round_of, round_of }
 
@@ -23,8 +27,7 @@ fn key_of(gym: Gym) -> Key {
 pub fn shortest_plan(puzzle: Puzzle, start: Gym) -> List<Ruling>? {
   proved require keeps_to_ballot(puzzle, start)
 
-  claim if result is some(plan) { wins(puzzle, start, plan) }
-  claim if result is some(plan) { needs_at_least(puzzle, start, plan.size) }
+  claim if result is some(plan) { is_shortest_plan(puzzle, start, plan) }
   claim if result is none { is_hopeless(puzzle, start) }
 
   prove leads_to(puzzle, start, [], start)
@@ -78,4 +81,14 @@ pub fn shortest_plan(puzzle: Puzzle, start: Gym) -> List<Ruling>? {
 
   proof no_shorter_plan_wins(puzzle, start, attempts, next)
   none
+}
+
+// A shortest plan from the puzzle's opening. Its size is the puzzle's par.
+pub fn opening_plan(puzzle: Puzzle) -> List<Ruling>? {
+  claim if result is some(plan) { has_true_par(Puzzle { ..puzzle, par: plan.size }) }
+
+  fresh = Meeting(puzzle)
+  plan = try shortest_plan(puzzle, fresh.gym())
+  proof a_shortest_plan_sets_par(fresh, plan)
+  plan
 }

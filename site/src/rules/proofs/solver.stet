@@ -107,23 +107,6 @@ proof fn nothing_is_forgotten(puzzle: Puzzle, earlier: [Attempt], later: [Attemp
   }
 }
 
-proof fn alike_gyms_step_alike(puzzle: Puzzle, one: Gym, other: Gym, ruling: Ruling, after: Gym) {
-  require is_alike(one, other) and is_step(puzzle, other, ruling, after)
-
-  claim is_step(puzzle, one, ruling, after)
-
-  alike_gyms_elect_alike(puzzle, one, other)
-}
-
-proof fn alike_gyms_elect_alike(puzzle: Puzzle, one: Gym, other: Gym) {
-  require is_alike(one, other)
-
-  claim is_elected(puzzle, one) == is_elected(puzzle, other)
-
-  alike_gyms_place_alike(one, other)
-  prove every mascot: Mascot { one.crowd(mascot) == other.crowd(mascot) }
-}
-
 // Every attempt with fewer rulings than this has been followed.
 spec fn is_searched_to(attempts: [Attempt], next: Int, rulings: Int) -> Bool {
   0 <= next and every i in next..attempts.size { rulings <= attempts[i].plan.size }
