@@ -2,6 +2,7 @@ import codec
 import sha256
 
 import ../rules/meeting { Meeting }
+import ../rules/model
 import ../rules/solver { shortest_plan }
 
 test "any school fits the gym, and can be won in its par" {
@@ -14,6 +15,17 @@ test "any school fits the gym, and can be won in its par" {
     for ruling in plan { expect meeting.rule(ruling) }
     expect meeting.is_won() and meeting.puzzle.par == plan.size
   }
+}
+
+test "any school has a true underdog, and the model agrees with its par" (number: Int) {
+  set_time_limit(120s)
+  puzzle = school(number)
+  shortest = model.all_shortest_plans(puzzle, model.opening(puzzle))
+  expect shortest.first()?.size == puzzle.par
+
+  everything_open = model.Position { open: model.ballot(puzzle), minimum: 1 }
+  fans = model.votes(puzzle, everything_open, puzzle.underdog)
+  expect puzzle.rivals.count(rival => model.votes(puzzle, everything_open, rival) > fans) >= 3
 }
 
 test "a number always gives the same school, and its neighbor gives another" {

@@ -1,3 +1,4 @@
+import ./gym { Minimum }
 import ./mascots { Mascot }
 import ./puzzle { Clique, Puzzle }
 import ./roll { Roll, Student }
@@ -34,5 +35,41 @@ pub fn small_puzzle() -> Puzzle {
         followers: [[:tigers], [:tigers]],
       },
     ],
+  }
+}
+
+type Corner = Int where 0 <= it < 4
+type Shortlist = List<Corner> where it.size <= 4
+type Few = Int where 0 <= it <= 3
+
+pub data CliqueSketch { extra_members: Few, followers: Few, ranking: Shortlist }
+
+// The makings of a small puzzle, for a test to generate. It may have no students, empty lists, a
+// mascot listed twice, ties, no open corner, or an underdog that's the principal's pick.
+pub data Sketch {
+  cliques: List<CliqueSketch>,
+  underdog: Corner,
+  closed: Shortlist,
+  principals_pick: Corner?,
+  minimum: Minimum,
+}
+
+pub fn Sketch.puzzle(self) -> Puzzle {
+  corners: List<Mascot> = [:wolves, :bears, :snails, :geese]
+  Puzzle {
+    title: "A sketch",
+    story: "",
+    underdog: corners[@underdog],
+    rivals: corners.filter(mascot => mascot != corners[@underdog]),
+    closed: @closed.map(corner => corners[corner]),
+    principals_pick: @principals_pick.map(corner => corners[corner]),
+    minimum: @minimum,
+    par: 0,
+    cliques: @cliques.map(clique => Clique {
+      name: "A clique",
+      size: 1 + clique.extra_members,
+      ranking: clique.ranking.map(corner => corners[corner]),
+      followers: List.filled(clique.followers, corners),
+    }),
   }
 }

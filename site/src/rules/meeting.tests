@@ -1,4 +1,6 @@
-import ./helpers { small_puzzle }
+import ../puzzles/agenda { puzzles }
+import ./helpers { Sketch, small_puzzle }
+import ./model { Position }
 import ./rulings { choices }
 
 // The crowds of the Bears, the Sharks, the Snails and the Tigers.
@@ -57,4 +59,51 @@ test "undo takes back a ruling with its recounts, but never the opening" {
   meeting.undo()
   meeting.undo()
   expect meeting == Meeting(small_puzzle())
+}
+
+// Makes every fair ruling from every position that can be reached, in both the meeting and the
+// model.
+fn expect_to_match_model(puzzle: Puzzle) {
+  var reached = Set.of([model.opening(puzzle)])
+  var waiting: List<(Meeting, Position)> = [(Meeting(puzzle), model.opening(puzzle))]
+  expect position_of(waiting[0].0) == waiting[0].1
+  var next = 0
+  while next < waiting.size {
+    (meeting, position) = copy waiting[next]
+    next += 1
+    expect crowds(meeting)
+      == model.ballot(puzzle).map(mascot => model.votes(puzzle, position, mascot))
+    expect meeting.gym().heads(:bleachers) == model.votes(puzzle, position, none)
+    expect meeting.is_won() == model.has_won(puzzle, position)
+    expect choices(puzzle, meeting.gym()) == model.fair_rulings(puzzle, position)
+
+    var trial = meeting
+    for ruling in model.fair_rulings(puzzle, position) {
+      expected = model.after(puzzle, position, ruling)
+      expect trial.rule(ruling) and position_of(trial) == expected
+      if not reached.has(expected) {
+        reached.add(expected)
+        waiting.push((trial, expected))
+      }
+
+      trial.undo()
+    }
+  }
+}
+
+fn position_of(meeting: Meeting) -> Position {
+  Position {
+    open: meeting.gym().open.sorted_by(mascot => mascot.title),
+    minimum: meeting.gym().minimum,
+  }
+}
+
+test "each of the ten puzzles matches the model, wherever it can be taken" {
+  set_time_limit(120s)
+  expect_to_match_model(puzzles[each(0..puzzles.size)])
+}
+
+test "any small puzzle matches the model, wherever it can be taken" (sketch: Sketch) {
+  set_time_limit(120s)
+  expect_to_match_model(sketch.puzzle())
 }

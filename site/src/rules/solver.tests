@@ -1,5 +1,5 @@
-import ./helpers { small_puzzle }
-import ./meeting { Meeting }
+import ./helpers { Sketch, small_puzzle }
+import ./model
 import ./puzzle { Clique }
 
 test "the plan for the small puzzle is its one winning ruling" {
@@ -42,4 +42,13 @@ test "from any position, the plan wins and nothing shorter does" (picks: List<Ch
   if plan.size > 0 { expect not can_win_within(meeting, plan.size - 1) }
   for ruling in plan { expect meeting.rule(ruling) }
   expect meeting.is_won()
+}
+
+test "for any small puzzle, the plan is one of the model's shortest" (sketch: Sketch) {
+  puzzle = sketch.puzzle()
+  shortest = model.all_shortest_plans(puzzle, model.opening(puzzle))
+  match opening_plan(puzzle) {
+    some(plan) => expect shortest.has(plan)
+    none => expect shortest == []
+  }
 }
