@@ -1,5 +1,8 @@
+import ../names { name_of }
 import ../rules/counts { Ruling }
+import ../rules/mascots { Mascot }
 import ../rules/meeting { Meeting }
+import ../rules/model
 import ../rules/solver { shortest_plan }
 
 // These were found by a separate program, which shares no code with the page.
@@ -39,4 +42,106 @@ test "each puzzle has an underdog of its own, which begins behind at least two r
     gym = puzzle.opening_gym()
     expect puzzle.rivals.count(rival => gym.crowd(rival) > gym.crowd(puzzle.underdog)) >= 2
   }
+}
+
+fn best_plans(puzzle: Puzzle) -> List<List<Ruling>> {
+  model.all_shortest_plans(puzzle, model.opening(puzzle))
+}
+
+test "the model agrees with each par, and with each known solution" {
+  index = each(0..puzzles.size)
+  expect best_plans(puzzles[index]).has(solutions[index])
+  expect solutions[index].size == puzzles[index].par
+}
+
+// The rest check what the stories say. Each finds its puzzle by the words that it checks, so a
+// story can't be reworded without a look at its test.
+fn puzzle_that_says(words: Str) -> Puzzle {
+  [puzzle] = puzzles.filter(puzzle => puzzle.story.contains(words))
+    else panic("just one story has those words")
+  puzzle
+}
+
+// Whether the puzzle can be won, and all of its shortest plans fit.
+fn every_best_plan(puzzle: Puzzle, fits: fn([Ruling]) -> Bool) -> Bool {
+  plans = best_plans(puzzle)
+  not plans.is_empty() and plans.all(plan => fits(plan))
+}
+
+fn played(puzzle: Puzzle, plan: [Ruling]) -> Meeting {
+  var meeting = Meeting(puzzle)
+  for ruling in plan { expect meeting.rule(ruling) }
+  meeting
+}
+
+fn dissolves(meeting: Meeting, mascot: Mascot) -> Bool {
+  meeting.counts().any(count => count.cause == :dissolved(mascot))
+}
+
+test "the Snails' story: one closing wins, of the corner whose next choice they are" {
+  puzzle = puzzle_that_says("Whose next choice is the Snails?")
+  expect best_plans(puzzle) == [[:close(:sharks)]]
+  expect puzzle.cliques.all(clique => clique.ranking[0] != :sharks or clique.ranking[1] == :snails)
+}
+
+test "the Pigeons' story: every best plan raises the minimum, and topples several corners" {
+  puzzle = puzzle_that_says("Raise the minimum, and let the small corners topple")
+  expect every_best_plan(puzzle, plan => {
+    plan is [:set_minimum(_)] and played(puzzle, plan).gym().open.size <= puzzle.corners().size - 2
+  })
+}
+
+test "the Sloths' story: Zoe is on her own, with six followers" {
+  puzzle = puzzle_that_says("Zoe has only one vote, but six people go wherever she does")
+  numbers = puzzle.clique_numbers()
+  zoe = List.filled_by(numbers.size, i => name_of(i)).find("Zoe") else panic("Zoe is on the roll")
+  crew = puzzle.cliques[numbers[zoe]]
+  expect crew.name == "Zoe’s crew" and crew.size == 1 and crew.followers.size == 6
+  expect puzzle.roll().students[zoe].friend is none
+}
+
+test "the Geese's story: the Tigers begin closed, and every best plan reopens them" {
+  puzzle = puzzle_that_says("The Tigers were thrown out")
+  expect puzzle.closed == [:tigers] and every_best_plan(puzzle, plan => plan.has(:reopen(:tigers)))
+}
+
+test "the Potatoes' story: they're one short, and dissolve again if they're reopened at once" {
+  puzzle =
+    puzzle_that_says("The Potatoes fall one short at the opening count. Reopen them too soon")
+  expect puzzle.opening_gym().crowd(:potatoes) == puzzle.minimum - 1
+  expect not played(puzzle, [:reopen(:potatoes)]).gym().open.has(:potatoes)
+}
+
+test "the Pickles' story: every best plan puts people on the bleachers" {
+  puzzle = puzzle_that_says("if enough people sit down")
+  expect every_best_plan(puzzle, plan => played(puzzle, plan).gym().heads(:bleachers) > 0)
+}
+
+test "the Moths' story: every best plan has one ruling of each kind" {
+  expect every_best_plan(puzzle_that_says("You’ll need one ruling of each kind"), plan => {
+    plan.count(ruling => ruling is :close(_)) == 1
+      and plan.count(ruling => ruling is :reopen(_)) == 1
+      and plan.count(ruling => ruling is :set_minimum(_)) == 1
+  })
+}
+
+test "the Axolotls' story: the Bears are locked, and in every best plan the Axolotls grow back" {
+  puzzle = puzzle_that_says("the Bears costume, so you can’t close that corner")
+  expect puzzle.principals_pick == :bears
+  expect every_best_plan(puzzle, plan => plan.has(:reopen(:axolotls)))
+}
+
+test "the Blobfish's story: they have three fans, and every best plan dissolves the locked Sharks" {
+  puzzle = puzzle_that_says(
+    "Three students believe in the Blobfish, and the principal believes in the Sharks"
+  )
+  expect puzzle.roll().students.count(student => student.ranking[0] == :blobfish) == 3
+  expect puzzle.principals_pick == :sharks
+  expect every_best_plan(puzzle, plan => dissolves(played(puzzle, plan), :sharks))
+}
+
+test "the Toasters' story: the Sharks are locked, and just one plan wins in five" {
+  puzzle = puzzle_that_says("there’s just one way to do this in five")
+  expect puzzle.principals_pick == :sharks and puzzle.story.contains("guard over the Sharks")
+  expect best_plans(puzzle).map(plan => plan.size) == [5]
 }
