@@ -1,6 +1,8 @@
-import test_tabs { css, wait }
+import test_tabs { BrowserTab, css, wait }
 
-import ./playing { open_puzzle, rule, tallies, wait_for_count }
+import ./playing { button_for, open_puzzle, rule, tallies, wait_for_count }
+import ./puzzles/agenda { puzzles }
+import ./rules/model { Position }
 
 with test_tabs
 
@@ -81,4 +83,59 @@ test "the principal's pick can't be closed" {
   tab = open_puzzle(8)
   expect tab.has_text(css(".banner.team-bears"), "Locked")
   expect tab.is_visible("Close Tigers") and not tab.is_visible("Close Bears")
+}
+
+type PuzzleIndex = Int where 0 <= it < 10
+type Choice = Int where 0 <= it < 17
+type Step = make(Choice) | make_and_skip(Choice) | make_and_undo_midway(Choice) | undo | start_over
+
+fn expect_to_show(tab: BrowserTab, puzzle: Puzzle, history: [Position]) {
+  position = history[history.size - 1]
+  crowds = position.open.map(mascot => "{model.votes(puzzle, position, mascot)}")
+  expect tab.texts(css(".banner:not(.shut) h3")) == position.open.map(mascot => copy mascot.title)
+  expect tab.texts(css(".tally b")) == crowds
+  expect tab.texts(css(".seated b")) == ["{model.votes(puzzle, position, none)}"]
+  expect tab.texts(css(".minimum")) == ["{position.minimum}"]
+  expect tab.is_visible("{history.size - 1} made")
+  expect tab.count(css("dialog")) == if model.has_won(puzzle, position) { 1 } else { 0 }
+}
+
+test "whatever is pressed, the gym shows what the model says" (
+  index: PuzzleIndex,
+  steps: [Step; 6],
+) {
+  set_time_limit(5m)
+  puzzle = puzzles[index]
+  tab = open_puzzle(index + 1)
+  var history: List<Position> = [model.opening(puzzle)]
+  for step in steps {
+    position = copy history[history.size - 1]
+    rulings = model.fair_rulings(puzzle, position)
+    if rulings.is_empty() { return }
+
+    match step {
+      :make(choice) | :make_and_skip(choice) => {
+        ruling = rulings[choice % rulings.size]
+        tab.click(button_for(ruling))
+        if step is :make_and_skip(_) and tab.is_visible("Skip") { tab.click("Skip") }
+        history.push(model.after(puzzle, position, ruling))
+      }
+      :make_and_undo_midway(choice) => {
+        tab.click(button_for(rulings[choice % rulings.size]))
+        wait(2s)
+        tab.click("Undo")
+      }
+      :undo => if history.size > 1 {
+        tab.click("Undo")
+        history.truncate(history.size - 1)
+      }
+      :start_over => if history.size > 1 {
+        tab.click("Start over")
+        history.truncate(1)
+      }
+    }
+
+    wait_for_count()
+    expect_to_show(tab, puzzle, history)
+  }
 }

@@ -2,6 +2,8 @@ import test_tabs { css }
 
 import ./playing { announcement, open_puzzle, rule, wait_for_count }
 import ./puzzles/agenda { puzzles }
+import ./rules/helpers { small_puzzle }
+import ./rules/puzzle { Clique }
 
 with test_tabs
 
@@ -39,4 +41,19 @@ test "a hint goes as soon as the gym changes, and none is given during a count" 
   expect tab.count(css(".hinted")) == 1
   tab.click("Undo")
   expect tab.count(css(".hinted")) == 0 and announcement(tab).starts_with("The meeting opens.")
+}
+
+test "a hint counts the rulings that are left, and warns just when three stars are lost" {
+  var meeting = Meeting(puzzles[9])
+  expect hint_for(meeting).advice == "You could close the Bears. You’d need 4 more after that."
+  meeting.rule(:set_minimum(2))
+  expect hint_for(meeting).advice
+    == "You could close the Bears. You’d need 4 more after that."
+      + " For three stars, you’ll have to undo first."
+}
+
+test "where nothing can win, the hint points at no ruling" {
+  var puzzle = small_puzzle()
+  puzzle.cliques.push(Clique("Staff", 14, [:tigers]))
+  expect hint_for(Meeting(puzzle)) == Hint { ruling: none, advice: "It’s time to undo." }
 }
