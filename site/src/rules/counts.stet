@@ -97,8 +97,6 @@ proof fn alike_recounts(one: Gym, after_one: Count, other: Gym, after_other: Cou
   claim is_alike(after_one.gym, after_other.gym)
 
   alike_gyms_place_alike(one, other)
-  prove every mascot: Mascot { one.crowd(mascot) == other.crowd(mascot) }
-  prove after_one.cause == after_other.cause
 }
 
 // Whether a corner that's shut got that way by dissolving, and not by being closed.

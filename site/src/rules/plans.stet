@@ -2,7 +2,6 @@
 // of its code.
 import ./counts { Round, Ruling, alike_rounds_go_alike }
 import ./gym { Gym, alike_gyms_place_alike, is_alike }
-import ./mascots { Mascot }
 import ./meeting { Meeting }
 import ./puzzle { Clique, Puzzle, is_roll_of, total_heads }
 import ./roll { Student }
@@ -67,7 +66,6 @@ pub proof fn a_shortest_plan_sets_par(fresh: Meeting, plan: List<Ruling>) {
     }
   } by {
     meetings_open_alike(fresh, played)
-    wins_carry_over(fresh.puzzle, rated, fresh.gym(), played.rounds[0].outcome(), plan)
     if played.is_won() {
       made = played.rulings_made()
       a_meeting_is_a_plan(played, made)

@@ -79,11 +79,7 @@ pub fn Puzzle.roll(self) -> Roll {
   claim is_roll_of(@cliques, result.students)
 
   var roll = Roll()
-  for number, clique in @cliques {
-    invariant is_roll_of(@cliques[..number], roll.students)
-
-    enroll_clique(edit roll, clique)
-  }
+  for clique in @cliques { enroll_clique(edit roll, clique) }
 
   roll
 }

@@ -59,20 +59,10 @@ pub fn choices(puzzle: Puzzle, gym: Gym) -> List<Ruling> {
     rulings.extend([:close(mascot), :reopen(mascot)])
   }
 
-  for minimum in 1..highest_minimum + 1 {
-    invariant every listed in corners {
-      rulings.has(:close(listed)) and rulings.has(:reopen(listed))
-    }
-
-    invariant every lower in 1..minimum { rulings.has(:set_minimum(lower)) }
-
-    rulings.push(:set_minimum(minimum))
-  }
+  for minimum in 1..=highest_minimum { rulings.push(:set_minimum(minimum)) }
 
   prove every ruling: Ruling {
     if keeps_to_ballot(puzzle, gym) { rulings.has(ruling) or is_out_of_order(puzzle, gym, ruling) }
-  } by {
-    cases ruling
   }
 
   rulings.filter(ruling => is_in_order(puzzle, gym, ruling))

@@ -30,7 +30,6 @@ pub fn shortest_plan(puzzle: Puzzle, start: Gym) -> List<Ruling>? {
   claim if result is some(plan) { is_shortest_plan(puzzle, start, plan) }
   claim if result is none { is_hopeless(puzzle, start) }
 
-  prove leads_to(puzzle, start, [], start)
   if start.is_led_by(puzzle.underdog) { return [] }
 
   var seen = Set.of([key_of(start)])
@@ -39,9 +38,10 @@ pub fn shortest_plan(puzzle: Puzzle, start: Gym) -> List<Ruling>? {
   var attempts: List<Attempt> = [Attempt { gym: start, plan: [] }]
   var next = 0
   while next < attempts.size {
-    invariant 0 <= next <= attempts.size
     invariant are_sound(puzzle, start, attempts) and are_seen(attempts, seen)
     invariant next == attempts.size or are_in_order(attempts, attempts[next].plan.size + 1)
+
+    // Every ruling has been tried on each earlier attempt, which is why no shorter plan is missed.
     invariant are_followed(puzzle, attempts, next)
 
     attempt = attempts[next]
@@ -49,10 +49,8 @@ pub fn shortest_plan(puzzle: Puzzle, start: Gym) -> List<Ruling>? {
     proof no_shorter_plan_wins(puzzle, start, attempts, next)
     rulings = choices(puzzle, attempt.gym)
     for tried, ruling in rulings {
-      invariant next < attempts.size and identical(attempts[next], attempt)
       invariant are_sound(puzzle, start, attempts) and are_seen(attempts, seen)
       invariant are_in_order(attempts, depth)
-      invariant are_followed(puzzle, attempts, next)
       invariant every earlier in rulings[..tried] { is_tried(puzzle, attempts, attempt, earlier) }
 
       round = round_of(ruling, attempt.gym)

@@ -21,7 +21,6 @@ pub proof fn alike_gyms_elect_alike(puzzle: Puzzle, one: Gym, other: Gym) {
   claim is_elected(puzzle, one) == is_elected(puzzle, other)
 
   alike_gyms_place_alike(one, other)
-  prove every mascot: Mascot { one.crowd(mascot) == other.crowd(mascot) }
 }
 
 proof fn the_rest_leads_on(puzzle: Puzzle, start: Gym, plan: [Ruling], round: Round, end: Gym) {
@@ -90,7 +89,6 @@ proof fn routes_carry_over(
     }
   } by {
     routes_carry_over(puzzle, other, start, other_start, plan[..plan.size - 1], before)
-    prove is_step(other, before, last, end)
   }
 }
 
@@ -122,7 +120,6 @@ proof fn meetings_open_alike(one: Meeting, other: Meeting) {
   cliques_have_one_roll(
     one.puzzle.cliques, first.students, second.students, one.puzzle.cliques.size,
   )
-  prove identical(first.students, second.students)
   alike_rounds_go_alike(one.rounds[0], other.rounds[0])
 }
 

@@ -140,7 +140,6 @@ proof fn every_short_plan_is_reached(
       }
     } by {
       alike_gyms_step_alike(puzzle, attempt.gym, before, last, end)
-      prove is_tried(puzzle, attempts, attempt, last)
     }
   }
 }
