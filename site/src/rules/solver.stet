@@ -28,6 +28,7 @@ pub fn shortest_plan(puzzle: Puzzle, start: Gym) -> List<Ruling>? {
   proved require keeps_to_ballot(puzzle, start)
 
   claim if result is some(plan) { is_shortest_plan(puzzle, start, plan) }
+  claim if result is some(plan) { plan.is_empty() == is_elected(puzzle, start) }
   claim if result is none { is_hopeless(puzzle, start) }
 
   if start.is_led_by(puzzle.underdog) { return [] }
