@@ -61,7 +61,11 @@ pub fn Round.new(take first: Count) -> Round {
 }
 
 // The gym when nothing is left to dissolve.
-pub fn Round.outcome(self) -> read Gym { @counts[@counts.size - 1].gym }
+pub fn Round.outcome(self) -> read Gym {
+  claim is_settled(result)
+
+  @counts[@counts.size - 1].gym
+}
 
 // The rules leave no choice: rounds that begin alike are alike at every count.
 pub proof fn alike_rounds_go_alike(one: Round, other: Round) {

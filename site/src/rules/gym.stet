@@ -22,7 +22,12 @@ pub fn Gym.new(roll: Frozen<Roll>, take open: List<Mascot>, minimum: Minimum) ->
 
 pub fn Gym.heads(self, place: Place) -> Int { @places.count(other => other == place) }
 
-pub fn Gym.crowd(self, mascot: Mascot) -> Int { @heads(:corner(mascot)) }
+pub fn Gym.crowd(self, mascot: Mascot) -> Int {
+  // Most other claims count with this, so it has a claim of its own.
+  claim result == @places.count(place => place is :corner(chosen) and chosen == mascot)
+
+  @heads(:corner(mascot))
+}
 
 // The gym once this corner has shut and everyone has been counted again.
 pub fn Gym.without(self, mascot: Mascot) -> Gym {

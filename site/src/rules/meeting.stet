@@ -36,7 +36,11 @@ pub fn Meeting.new(take puzzle: Puzzle) -> Meeting {
 
 pub fn Meeting.gym(self) -> read Gym { @rounds[@rounds.size - 1].outcome() }
 
-pub fn Meeting.rulings_made(self) -> Int { @rounds.size - 1 }
+pub fn Meeting.rulings_made(self) -> Int {
+  claim result == @rounds.count(round => round.counts[0].cause is :ruled(_))
+
+  @rounds.size - 1
+}
 
 pub fn Meeting.counts(self) -> List<Count> { @rounds.flat_map(round => round.counts) }
 

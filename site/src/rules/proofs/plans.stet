@@ -147,5 +147,16 @@ proof fn a_meeting_is_a_plan(meeting: Meeting, made: Int) {
     meeting.rounds[made].outcome(),
   )
 
-  if made > 0 { a_meeting_is_a_plan(meeting, made - 1) }
+  if made == 0 { return }
+  a_meeting_is_a_plan(meeting, made - 1)
+
+  // The last round is one step on from the plan so far.
+  (earlier, round) = (meeting.rounds[made - 1], meeting.rounds[made])
+  prove round.counts[0].cause is :ruled(_)
+  if round.counts[0].cause is :ruled(ruling) {
+    prove is_round_of(ruling, earlier.outcome(), round)
+    prove is_step(meeting.puzzle, earlier.outcome(), ruling, round.outcome())
+    prove identical(rulings_of(meeting, made), rulings_of(meeting, made - 1) + [ruling])
+    prove identical(rulings_of(meeting, made)[..made - 1], rulings_of(meeting, made - 1))
+  }
 }
