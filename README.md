@@ -43,32 +43,65 @@ The brief left these open, so they're this page's choices.
 
 These hold for any students, any lists and any rulings.
 
+- A meeting opens with its puzzle's minimum, and with every corner on the ballot but the closed ones.
+  Its students are the cliques' members and followers, each with the right list and friend, and a
+  clique always stands together. No later count changes a student, or opens a corner that isn't on
+  the ballot.
 - Rules 1 to 3 hold at every count, and the head counts add up to the number of students.
-- Rule 4 holds, with its tie-break. The dissolving always ends, and leaves no open corner under the
-  minimum.
-- A ruling makes its one change and no other, and one that's refused changes nothing. None is taken
-  after a win, and none closes the principal's pick.
+- Rule 4 holds, and a tie goes to the first in the table of mascots. The dissolving always ends, and
+  leaves no open corner under the minimum.
+- A ruling is refused if the vote is won, or if it would change nothing, close the principal's pick or
+  open a corner that isn't on the ballot. Every other ruling is taken.
+- A ruling makes its one change and no other, and one that's refused changes nothing.
 - A meeting is won exactly when the underdog has the strictly biggest corner of the settled gym.
 - Undo takes back exactly the last ruling and what it set off.
-- Recording a win keeps the lower of the old and new number of rulings, and leaves the other puzzles'
-  scores as they were.
+- The migrations between two counts list each pair of places that anyone moved between, once, with
+  the right number and the biggest first. A forecast has the migrations of the first count at which
+  the ruling would really move anyone.
+- The solver's plan wins, and no shorter plan does. It finds none only if none exists.
+- A hint's ruling begins a shortest way to win, and a hint has one whenever there's still a way.
+- A made-up school can be won in its par, which is from 2 to 4, and no meeting wins it in fewer. It
+  has no more students than the gym's limit.
+- Par earns three stars, one more ruling earns two, and any more earn one.
+- Recording a win keeps the lower of the old and new number of rulings. Every other puzzle keeps its
+  score, or stays without one.
+
+### Where the proofs stop
+
+- They're about the values that the rules work out. No claim covers what the page passes to the rules,
+  or what it draws and says from their answers.
+- They say nothing of a call that panics or never ends. It isn't proved that the solver ends, or that
+  every number finds a school, since schools are drawn until one makes a good puzzle.
+- The ten puzzles' pars are written by hand, so they're tested and not proved.
+
+A few things are checked as the page runs, and a failure is a panic: that a clique has a member, that
+a friend is already on the roll, that two counts being compared have as many students, and that
+everyone has a spot and a name.
 
 ## What's only tested
 
-- That every other ruling which changes something is accepted, and that a puzzle's cliques become the
-  right students and opening corners.
-- That par is the fewest rulings, and that hints lead to it. The solver is compared with trying
-  everything on one small puzzle, and with separately found answers for the ten. Of the made-up
-  schools, 34 are played through.
+Several of these use a plain model of the vote, rules/model.tests, which calls none of the page's code.
+
+- That the vote matches the model at every position that the ten puzzles can reach, and in small
+  generated puzzles. That the table of mascots is in alphabetical order.
+- That each of the ten has the right par, by the solver, by the model and by separately found answers.
+  What the stories say about winning is checked against all of a puzzle's shortest plans.
+- That a school's address goes on showing the same school. School 7 is written out, 200 more are
+  pinned by a digest, and four are opened in the page. A failure there means that old links would
+  change, so mend the code and not the test.
+- That a school is found for the numbers that are tried, and that the gym has room for its limit of 48.
+- That the page saves a win under the right puzzle, keeps wins from two tabs, and reads old scores.
 - All that's drawn or said: the banners, where students stand and walk, the arrows, the tables, the
-  announcer, the chart, the stars and their saving. Page tests read these back, and try double clicks,
-  undoing in the middle of a count, resizing and random presses.
+  announcer, the words of a hint, the chart and the stars. Page tests read these back, and try double
+  clicks, undoing in the middle of a count, resizing and random presses. One compares the banners with
+  the model after generated presses.
 
 ## The code
 
 | In site/src | What it has |
 |-|-|
 | rules/ | The vote, its claims and the solver. Start with roll.stet, gym.stet and counts.stet |
+| rules/plans.stet, rules/proofs/ | What a winning plan and a true par are, and the lemmas behind the solver |
 | puzzles/ | The ten puzzles, and the maker of other schools |
 | layout/ | The geometry of the floor, the walk and the chart, as plain functions |
 | game.stet, walk.stet, progress.stet, device.stet | The page's state |
