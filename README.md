@@ -70,7 +70,7 @@ These hold for any students, any lists and any rulings.
 
 - They're about the values that the rules work out. No claim covers what the page passes to the rules,
   or what it draws and says from their answers.
-- They say nothing of a call that panics or never ends. It isn't proved that the solver ends, or that
+- They cover the calls that return. It isn't proved that nothing panics, that the solver ends, or that
   every number finds a school, since schools are drawn until one makes a good puzzle.
 - The ten puzzles' pars are written by hand, so they're tested and not proved.
 
@@ -89,7 +89,7 @@ Several of these use a plain model of the vote, rules/model.tests, which calls n
 - That a school's address goes on showing the same school. School 7 is written out, 200 more are
   pinned by a digest, and four are opened in the page. A failure there means that old links would
   change, so mend the code and not the test.
-- That a school is found for the numbers that are tried, and that the gym has room for its limit of 48.
+- That a school is found for the numbers that are tried, and that a full gym has spots and names.
 - That the page saves a win under the right puzzle, keeps wins from two tabs, and reads old scores.
 - All that's drawn or said: the banners, where students stand and walk, the arrows, the tables, the
   announcer, the words of a hint, the chart and the stars. Page tests read these back, and try double
