@@ -1,4 +1,4 @@
-import test_tabs { BrowserTab, css, open_tab }
+import test_tabs { BrowserTab, css, open_tab, wait }
 
 import ./playing { button_for, open_puzzle, rule, tallies, wait_for_count }
 import ./puzzles/agenda { solutions }
@@ -68,12 +68,21 @@ test "the next puzzle starts afresh" {
     and tab.count(css("dialog")) == 0
 }
 
-test "leaving in the middle of a winning count scores nothing, for either puzzle" {
+test "leaving in the middle of a winning count keeps the win, for its own puzzle alone" {
   tab = open_puzzle(2)
   tab.click("Set the minimum to 8")
   tab.click(css("nav a:nth-child(1)"))
   wait_for_count()
-  expect tallies(tab) == "11 8 4 5 0" and tab.count(css("nav .earned")) == 0
+  expect tallies(tab) == "11 8 4 5 0" and stars_on_links(tab) == [0, 3, 0, 0, 0, 0, 0, 0, 0, 0]
+}
+
+test "a win is kept if the page is reloaded as soon as the last count shows" {
+  tab = open_puzzle(2)
+  tab.click("Set the minimum to 8")
+  wait(6s)
+  expect tallies(tab) == "Dissolved 20 Dissolved Dissolved 14 0"
+  tab.reload()
+  expect stars_on_link(tab, 2) == 3
 }
 
 test "scores that can't be read don't stop the game" {
