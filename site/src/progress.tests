@@ -85,6 +85,27 @@ test "a win is kept if the page is reloaded as soon as the last count shows" {
   expect stars_on_link(tab, 2) == 3
 }
 
+type Exit = reload | close | other_puzzle | other_school | undo | start_over
+
+// The pauses end before the first recount, between two, after the last and during the cheering.
+test "a puzzle has stars just when its winning ruling was made, however and whenever it's left" {
+  set_time_limit(5m)
+  (minimum, earned) = each((8, 3), (7, 0))
+  tab = open_puzzle(2)
+  tab.click("Set the minimum to {minimum}")
+  wait(each(0s, 3s, 6s, 7s))
+  match each(Exit.all) {
+    :reload => tab.reload()
+    :close => tab.close()
+    :other_puzzle => tab.click(css("nav a:nth-child(1)"))
+    :other_school => tab.click("Another school")
+    :undo => tab.click("Undo")
+    :start_over => tab.click("Start over")
+  }
+
+  expect stars_on_links(open_tab("/")) == [0, earned, 0, 0, 0, 0, 0, 0, 0, 0]
+}
+
 test "scores that can't be read don't stop the game" {
   tab = open_puzzle(1)
   tab.store(:local, "corners-of-the-gym", "nonsense")
