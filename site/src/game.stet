@@ -9,7 +9,9 @@ import ./rules/puzzle { Puzzle }
 pub const walking_time = 1200ms
 const warning_time = 600ms
 
-pub helper game(puzzle: Puzzle) {
+// `on.win` gets the number of rulings as soon as the winning one is made, since the player may not
+// stay to watch its counts.
+pub helper game(puzzle: Puzzle, on.win: Int) {
   pub var meeting = Meeting(puzzle)
   pub var hint: Hint? = none
   var shown_count = 1
@@ -67,6 +69,7 @@ pub helper game(puzzle: Puzzle) {
     @hint = none
     @shown_count += 1
     show_counts()
+    if @meeting.is_won() { on.win(@meeting.rulings_made()) }
   }
 
   pub fn ask_for_hint() {

@@ -13,7 +13,7 @@ const cheering_time = 1400ms
 
 // `on.win` gets the number of rulings. The children are the way onward, and are shown after a win.
 pub view Play(puzzle: Puzzle, on.win: Int, children: view()) {
-  live session = game(puzzle)
+  live session = game(puzzle, on.win: on.win(value))
   var shows_result = false
 
   task celebrate {
@@ -21,7 +21,6 @@ pub view Play(puzzle: Puzzle, on.win: Int, children: view()) {
 
     @shows_result = false
     if @session.is_won {
-      on.win(@session.meeting.rulings_made())
       await sleep(cheering_time)
       @shows_result = true
     }
