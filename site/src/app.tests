@@ -18,6 +18,11 @@ test "an address with no puzzle says so, and leads to one" {
   expect tab.is_visible("Elect the Snails")
 }
 
+test "a school's link that has picked up a full stop doesn't open some other puzzle" {
+  tab = open_tab("/?school=7.")
+  expect tab.is_visible("This gym is empty") and tab.count(css(".banner")) == 0
+}
+
 test "another school is a new puzzle, which its address brings back" {
   tab = open_puzzle(1)
   tab.click("Another school")
