@@ -23,6 +23,17 @@ test "a school's link that has picked up a full stop doesn't open some other puz
   expect tab.is_visible("This gym is empty") and tab.count(css(".banner")) == 0
 }
 
+test "an address shows the puzzle that it names, or says that there's none" {
+  set_time_limit(120s)
+  (name, title) = each(("puzzle", "Toward the light"), ("school", "Elm Falls High"))
+  value = each("7", "007", "", "7)", "7%20", "%207", "7.5", "-", "seven", "77777777777777777777")
+  tab = open_tab("/?{name}={value}{each("", "&from=chat")}")
+  is_seven = value == "7" or value == "007"
+  expect tab.texts(css("hgroup p, .empty h2"))
+    == [if is_seven { title } else { "This gym is empty" }]
+  expect tab.count(css("nav [aria-current]")) == if is_seven and name == "puzzle" { 1 } else { 0 }
+}
+
 test "another school is a new puzzle, which its address brings back" {
   tab = open_puzzle(1)
   tab.click("Another school")
