@@ -1,4 +1,5 @@
 // Chooses a puzzle from the address.
+import router
 import widgets/tooltips
 
 import ./progress
@@ -8,17 +9,21 @@ import ./views/masthead { Masthead }
 import ./views/play { Play }
 import ./views/visit { VisitButton }
 
-view Page(puzzle: Int? = none, school: Int? = none) at "/" {
+view Page() at "/" {
   // This is read once, so that winning a puzzle doesn't whisk it away.
   var where_left_off = progress.first_unwon()
-  live number = puzzle else @where_left_off
+
+  // These aren't parameters, since one that's empty or unreadable would pass for one that's absent.
+  live school = router.query("school")
+  live puzzle = router.query("puzzle")
+  live number = if @puzzle is some(text) { text.to_int() } else { some(@where_left_off) }
 
   <div class="page light">
-    <Masthead current={if school is none { some(@number) } else { none }}/>
-    if school is some(seed) {
+    <Masthead current={if @school is none { @number } else { none }}/>
+    if @school?.to_int() is some(seed) {
       <School number={seed} key={seed}/>
-    } else if 1 <= @number <= puzzles.size {
-      <AgendaItem number={@number} key={@number}/>
+    } else if @school is none and @number is some(number) and 1 <= number <= puzzles.size {
+      <AgendaItem number={number} key={number}/>
     } else {
       <Missing/>
     }
