@@ -1,4 +1,4 @@
-import test_tabs { css, open_tab }
+import test_tabs { css, open_blank_tab, open_tab }
 
 import ./playing { drawn_crowds, open_puzzle, rule, tallies, wait_for_count }
 
@@ -32,6 +32,14 @@ test "an address shows the puzzle that it names, or says that there's none" {
   expect tab.texts(css("hgroup p, .empty h2"))
     == [if is_seven { title } else { "This gym is empty" }]
   expect tab.count(css("nav [aria-current]")) == if is_seven and name == "puzzle" { 1 } else { 0 }
+}
+
+// The page's paper is cream on any device, so words in a dark device's colors can't be read on it.
+test "an unknown address has dark words on a device in dark mode" {
+  tab = open_blank_tab()
+  tab.set_dark_mode(true)
+  tab.visit("/locker-room")
+  expect tab.texts(css(".light h2")) == ["This gym is empty"]
 }
 
 test "another school is a new puzzle, which its address brings back" {
