@@ -42,6 +42,16 @@ test "an unknown address has dark words on a device in dark mode" {
   expect tab.texts(css(".light h2")) == ["This gym is empty"]
 }
 
+test "every screen and dialog is drawn in light colors" {
+  tab = open_tab(
+    each("/", "/?puzzle=11", "/?school=7", "/?school=x", "/locker-room", "/a/b?puzzle=1")
+  )
+  if tab.is_visible("How to play") { tab.click("How to play") }
+  for part in ["h2", "p", "a", "button"] {
+    expect tab.count(css(".light {part}")) == tab.count(css(part))
+  }
+}
+
 test "another school is a new puzzle, which its address brings back" {
   tab = open_puzzle(1)
   tab.click("Another school")
