@@ -9,7 +9,15 @@ import ./views/masthead { Masthead }
 import ./views/play { Play }
 import ./views/visit { VisitButton }
 
-view Page() at "/" {
+// The paper is cream on any device, so every screen goes in here to get colors that show on it.
+view Frame(children: view()) {
+  <div class="page light">
+    children()
+    <tooltips.Tooltips/>
+  </div>
+}
+
+view Page() at "/" in Frame {
   // This is read once, so that winning a puzzle doesn't whisk it away.
   var where_left_off = progress.first_unwon()
 
@@ -18,17 +26,14 @@ view Page() at "/" {
   live puzzle = router.query("puzzle")
   live number = if @puzzle is some(text) { text.to_int() } else { some(@where_left_off) }
 
-  <div class="page light">
-    <Masthead current={if @school is none { @number } else { none }}/>
-    if @school?.to_int() is some(seed) {
-      <School number={seed} key={seed}/>
-    } else if @school is none and @number is some(number) and 1 <= number <= puzzles.size {
-      <AgendaItem number={number} key={number}/>
-    } else {
-      <Missing/>
-    }
-    <tooltips.Tooltips/>
-  </div>
+  <Masthead current={if @school is none { @number } else { none }}/>
+  if @school?.to_int() is some(seed) {
+    <School number={seed} key={seed}/>
+  } else if @school is none and @number is some(number) and 1 <= number <= puzzles.size {
+    <AgendaItem number={number} key={number}/>
+  } else {
+    <Missing/>
+  }
 }
 
 view AgendaItem(number: Int) {
@@ -50,7 +55,7 @@ view School(number: Int) {
   <Play puzzle={@puzzle}><VisitButton class="primary"/></Play>
 }
 
-view AnyOtherAddress() at else { <Missing/> }
+view AnyOtherAddress() at else in Frame { <Missing/> }
 
 view Missing() {
   <main class="empty">
