@@ -72,6 +72,16 @@ test "a vote that's over takes no more rulings, but its chart can be seen again"
   expect tab.is_visible("The Snails win!")
 }
 
+test "a chart that's opened and closed during the cheering stays closed" {
+  tab = open_puzzle(1)
+  tab.click("Close Sharks")
+  wait(1300ms)
+  tab.click("See the chart")
+  tab.click("Back to the gym")
+  wait_for_count()
+  expect not tab.is_visible("The Snails win!")
+}
+
 test "undoing a win during the cheering brings up no result" {
   tab = open_puzzle(1)
   tab.click("Close Sharks")
