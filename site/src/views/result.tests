@@ -82,6 +82,25 @@ test "a chart that's opened and closed during the cheering stays closed" {
   expect not tab.is_visible("The Snails win!")
 }
 
+// The vote is over after 1.2 seconds, and the cheering after 2.6.
+test "each win brings up the chart once, and only the player closes it" {
+  set_time_limit(120s)
+  (asks_after, looks_for) = (each(1300ms, 2500ms, 4s), each(0s, 500ms, 3s))
+  uses_escape = each(false, true)
+  tab = open_puzzle(1)
+  for _ in 0..2 {
+    tab.click("Close Sharks")
+    wait(asks_after)
+    if asks_after < 2600ms { tab.click("See the chart") }
+    wait(looks_for)
+    expect tab.is_visible("The Snails win!")
+    if uses_escape { tab.press("escape") } else { tab.click("Back to the gym") }
+    wait_for_count()
+    expect not tab.is_visible("The Snails win!")
+    tab.click("Undo")
+  }
+}
+
 test "undoing a win during the cheering brings up no result" {
   tab = open_puzzle(1)
   tab.click("Close Sharks")
