@@ -11,18 +11,20 @@ import ./result { Result }
 // The crowd gets a moment to cheer before the chart covers it.
 const cheering_time = 1400ms
 
+type ResultState = unseen | showing | dismissed
+
 // `on.win` gets the number of rulings. The children are the way onward, and are shown after a win.
 pub view Play(puzzle: Puzzle, on.win: Int, children: view()) {
   live session = game(puzzle, on.win: on.win(value))
-  var shows_result = false
+  var result_state = ResultState.unseen
 
   task celebrate {
     restart on @session.is_won
 
-    @shows_result = false
+    @result_state = :unseen
     if @session.is_won {
       await sleep(cheering_time)
-      @shows_result = true
+      if @result_state == :unseen { @result_state = :showing }
     }
   }
 
@@ -32,15 +34,15 @@ pub view Play(puzzle: Puzzle, on.win: Int, children: view()) {
     <div class="stage">
       <div class="walls">
         <Floor game={@session}/>
-        <Announcer game={@session} on.show_result={@shows_result = true}/>
+        <Announcer game={@session} on.show_result={@result_state = :showing}/>
       </div>
       <Desk game={@session}/>
     </div>
     <Papers game={@session}/>
-    if @shows_result and @session.is_won {
+    if @result_state == :showing and @session.is_won {
       <Result
         meeting={@session.meeting}
-        on.close={@shows_result = false}
+        on.close={@result_state = :dismissed}
         on.replay={@session.start_over()}
       >
         children()
