@@ -43,6 +43,14 @@ test "a hint goes as soon as the gym changes, and none is given during a count" 
   expect tab.count(css(".hinted")) == 0 and announcement(tab).starts_with("The meeting opens.")
 }
 
+test "a hint stays when Undo is pressed with nothing to undo" {
+  tab = open_puzzle(1)
+  tab.click("Hint")
+  tab.focus("Undo")
+  tab.press("enter")
+  expect tab.count(css(".hinted")) == 1
+}
+
 test "a hint counts the rulings that are left, and warns just when three stars are lost" {
   var meeting = Meeting(puzzles[9])
   expect hint_for(meeting).advice == "You could close the Bears. You’d need 4 more after that."
