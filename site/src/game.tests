@@ -1,4 +1,4 @@
-import test_tabs { BrowserTab, css, wait }
+import test_tabs { BrowserTab, css, open_tab, wait }
 
 import ./playing { button_for, open_puzzle, rule, tallies, wait_for_count }
 import ./puzzles/agenda { puzzles }
@@ -77,6 +77,38 @@ test "undo takes back one ruling, and starting over takes back all" {
   expect tallies(tab) == "11 Closed Closed 7 10"
   tab.click("Start over")
   expect tallies(tab) == "11 8 4 5 0" and tab.is_visible("0 made")
+}
+
+type Stage = opening_count | hinted | counting | won
+
+test "pressing a dimmed button changes nothing, at any stage of a meeting" {
+  tab = open_tab("/?puzzle=5")
+  tab.set_frame_rate(4)
+  stage = each(Stage.all)
+  if stage != :opening_count { wait_for_count() }
+  match stage {
+    :opening_count => {}
+    :hinted => tab.click("Hint")
+    :counting => tab.click("Set the minimum to 10")
+    :won => {
+      for button in ["Set the minimum to 10", "Reopen Potatoes"] { rule(tab, button) }
+      tab.click("Back to the gym")
+    }
+  }
+
+  var dimmed = 0
+  buttons = ["Hint", "Undo", "Start over", "Set the minimum to 6", css(".team-bears button")]
+  for button in buttons {
+    if not tab.is_disabled(button) { continue }
+
+    tab.focus(button)
+    before = tab.screen()
+    tab.press("enter")
+    expect tab.screen() == before
+    dimmed += 1
+  }
+
+  expect dimmed == if stage == :opening_count { 5 } else { 3 }
 }
 
 test "the principal's pick can't be closed" {
