@@ -33,6 +33,7 @@ pub helper game(puzzle: Puzzle, on.win: Int) {
     none
   }
 
+  pub live has_ruled = @meeting.rulings_made() > 0
   pub live is_counting = show_counts.running
   pub live awaits_ruling = not @is_counting and not @meeting.is_won()
   pub live is_won = @meeting.is_won() and not @is_counting
@@ -87,11 +88,15 @@ pub helper game(puzzle: Puzzle, on.win: Int) {
   }
 
   pub fn undo() {
+    if not @has_ruled { return }
+
     @meeting.undo()
     skip_to_outcome()
   }
 
   pub fn start_over() {
+    if not @has_ruled { return }
+
     @meeting = Meeting(puzzle)
     skip_to_outcome()
   }

@@ -7,18 +7,16 @@ import ../rules/gym { highest_minimum }
 import ./ruling_button { RulingButton }
 
 pub view Desk(game: game) {
-  live has_ruled = game.meeting.rulings_made() > 0
-
   <div class="desk">
     <MinimumPicker game={game}/>
     <div class="tools">
       <button aria-disabled={not game.awaits_ruling} on.click={game.ask_for_hint()}>
         <Icon name={icons.lightbulb}/>"Hint"
       </button>
-      <button aria-disabled={not @has_ruled} on.click={game.undo()}>
+      <button aria-disabled={not game.has_ruled} on.click={game.undo()}>
         <Icon name={icons.undo_2}/>"Undo"
       </button>
-      <button aria-disabled={not @has_ruled} on.click={game.start_over()}>
+      <button aria-disabled={not game.has_ruled} on.click={game.start_over()}>
         <Icon name={icons.rotate_ccw}/>"Start over"
       </button>
     </div>
