@@ -1,6 +1,6 @@
 import test_tabs { css }
 
-import ../playing { numbers_in, open_puzzle, rule, tallies }
+import ../playing { numbers_in, open_puzzle, rule, tallies, wait_for_count }
 
 with test_tabs
 
@@ -29,6 +29,14 @@ test "the forecast goes once the ruling is made" {
   tab.hover(css("h1"))
   tab.hover("Reopen Bears")
   expect tab.texts(css(".arrow.team-bears")) == ["7", "4"]
+}
+
+test "a button that turns from Close to Reopen under the pointer forecasts the reopening" {
+  tab = open_puzzle(2)
+  tab.click("Set the minimum to 7")
+  tab.hover("Close Tigers")
+  wait_for_count()
+  expect tab.is_visible("Reopen Tigers") and tab.texts(css(".arrow.team-tigers")) == ["3"]
 }
 
 test "an arrow runs from the corner that's closing toward the one that gains" {

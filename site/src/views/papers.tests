@@ -34,6 +34,14 @@ test "pointing at a clique picks out its students, and the other way round" {
   expect tab.count(css(".spotlit")) == 0
 }
 
+test "a clique isn't left picked out when its row goes from under the pointer" {
+  tab = open_puzzle(3)
+  tab.hover(css("tbody tr", showing: "Wrestlers"))
+  tab.press_in(role(:tab, "Who wants what"), "right")
+  tab.hover(css("h1"))
+  expect tab.is_visible("Amara") and tab.count(css(".spotlit")) == 0
+}
+
 test "the minutes record every count, and forget a ruling that's undone" {
   tab = open_puzzle(2)
   rule(tab, "Set the minimum to 4")
