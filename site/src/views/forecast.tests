@@ -39,6 +39,29 @@ test "a button that turns from Close to Reopen under the pointer forecasts the r
   expect tab.is_visible("Reopen Tigers") and tab.texts(css(".arrow.team-tigers")) == ["3"]
 }
 
+test "a button forecasts the same, whether it was reached before the gym changed or after" {
+  set_time_limit(120s)
+  button = css(".team-{each("dragons", "sharks", "tigers")} button")
+  tab = open_puzzle(2)
+  tab.click("Set the minimum to 7")
+  match each("hover", "focus", "hover, then undo") {
+    "hover" => tab.hover(button)
+    "focus" => tab.focus(button)
+    else => {
+      wait_for_count()
+      tab.focus("Undo")
+      tab.hover(button)
+      tab.press("enter")
+    }
+  }
+
+  wait_for_count()
+  arrows = tab.texts(css(".arrow"))
+  tab.hover(css("h1"))
+  tab.hover(button)
+  expect arrows == tab.texts(css(".arrow")) and not arrows.is_empty()
+}
+
 test "an arrow runs from the corner that's closing toward the one that gains" {
   tab = open_puzzle(1)
   tab.hover("Close Sharks")

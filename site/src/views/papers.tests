@@ -1,6 +1,6 @@
 import test_tabs { BrowserTab, css, role }
 
-import ../playing { open_puzzle, rule }
+import ../playing { open_puzzle, rule, wait_for_count }
 
 with test_tabs
 
@@ -40,6 +40,23 @@ test "a clique isn't left picked out when its row goes from under the pointer" {
   tab.press_in(role(:tab, "Who wants what"), "right")
   tab.hover(css("h1"))
   expect tab.is_visible("Amara") and tab.count(css(".spotlit")) == 0
+}
+
+test "whatever the keyboard does meanwhile, nobody is picked out once the pointer has left" {
+  set_time_limit(120s)
+  tab = open_puzzle(3)
+  (control, key) = each(
+    (role(:tab, "Who wants what"), "end"),
+    (role(:button, "Votes"), "enter"),
+    (role(:button, "Close Bears"), "enter"),
+  )
+  tab.focus(control)
+  tab.hover(each(css("tbody tr", showing: "Wrestlers"), css(".student:nth-of-type(9)")))
+  expect tab.count(css(".student.spotlit")) == 4
+  tab.press(key)
+  wait_for_count()
+  tab.hover(css("h1"))
+  expect tab.count(css(".spotlit")) == 0
 }
 
 test "the minutes record every count, and forget a ruling that's undone" {
