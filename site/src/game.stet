@@ -2,12 +2,17 @@
 // shows its counts one after another, so that the player can follow them.
 import ./hints { Hint, hint_for }
 import ./rules/counts { Ruling }
+import ./rules/gym { Minimum }
+import ./rules/mascots { Mascot }
 import ./rules/meeting { Meeting }
 import ./rules/migrations { Migration, first_wave }
 import ./rules/puzzle { Puzzle }
 
 pub const walking_time = 1200ms
 const warning_time = 600ms
+
+// A button that makes a ruling. A corner has just one, which closes it or reopens it.
+pub type Control = corner(Mascot) | minimum(Minimum)
 
 // `on.win` gets the number of rulings as soon as the winning one is made, since the player may not
 // stay to watch its counts.
@@ -19,8 +24,8 @@ pub helper game(puzzle: Puzzle, on.win: Int) {
   // The clique that the pointer is on, in the gym or in the table.
   pub var spotlight: Int? = none
 
-  // The ruling whose button has the pointer or the focus.
-  var considered: Ruling? = none
+  // The button that has the pointer or the focus. Its ruling can change while it does.
+  var considered: Control? = none
 
   live all_counts = @meeting.counts()
   pub live counts = @all_counts[..@shown_count].list()
@@ -38,8 +43,8 @@ pub helper game(puzzle: Puzzle, on.win: Int) {
   pub live awaits_ruling = not @is_counting and not @meeting.is_won()
   pub live is_won = @meeting.is_won() and not @is_counting
 
-  pub live forecast: List<Migration> = if @considered is some(ruling) and allows(ruling) {
-    first_wave(@gym, ruling)
+  pub live forecast: List<Migration> = if @considered is some(control) and allows(control) {
+    first_wave(@gym, ruling_of(control))
   } else {
     []
   }
@@ -59,12 +64,20 @@ pub helper game(puzzle: Puzzle, on.win: Int) {
     }
   }
 
+  pub fn ruling_of(control: Control) -> Ruling {
+    match control {
+      :corner(mascot) => if @gym.open.has(mascot) { :close(mascot) } else { :reopen(mascot) }
+      :minimum(minimum) => :set_minimum(minimum)
+    }
+  }
+
   // No ruling is taken during a count, since it would apply to a gym that the player hasn't seen.
-  pub fn allows(ruling: Ruling) -> Bool { not @is_counting and @meeting.allows(ruling) }
+  pub fn allows(control: Control) -> Bool { not @is_counting and @meeting.allows(ruling_of(control)) }
 
-  pub fn rule(ruling: Ruling) {
-    if not allows(ruling) { return }
+  pub fn rule(control: Control) {
+    if not allows(control) { return }
 
+    ruling = ruling_of(control)
     @meeting.rule(ruling)
     @considered = none
     @hint = none
@@ -77,7 +90,7 @@ pub helper game(puzzle: Puzzle, on.win: Int) {
     if @awaits_ruling { @hint = hint_for(@meeting) }
   }
 
-  pub fn consider(ruling: Ruling?) { @considered = ruling }
+  pub fn consider(control: Control?) { @considered = control }
 
   pub fn shine_on(clique: Int?) { @spotlight = clique }
 

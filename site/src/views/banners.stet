@@ -2,9 +2,9 @@
 // it.
 import icons { Icon }
 
-import ../game { game }
+import ../game { Control, game }
 import ../layout/floor_plan { Berth, FloorPlan }
-import ../rules/counts { Ruling, was_dissolved }
+import ../rules/counts { was_dissolved }
 import ../rules/mascots { Mascot }
 import ./portrait { Portrait }
 import ./ruling_button { RulingButton }
@@ -67,7 +67,6 @@ view Banner(game: game, mascot: Mascot, column: Int) {
 }
 
 view CornerButton(game: game, mascot: Mascot, is_open: Bool) {
-  live ruling = if is_open { Ruling.close(mascot) } else { Ruling.reopen(mascot) }
   live verb = if is_open { "Close" } else { "Reopen" }
 
   if is_open and game.meeting.puzzle.principals_pick == mascot {
@@ -76,7 +75,7 @@ view CornerButton(game: game, mascot: Mascot, is_open: Bool) {
       "Locked"
     </p>
   } else {
-    <RulingButton game={game} ruling={@ruling} class="control" aria-label="{@verb} {mascot.title}">
+    <RulingButton game={game} control={Control.corner(mascot)} class="control" aria-label="{@verb} {mascot.title}">
       {@verb}
     </RulingButton>
   }

@@ -1,8 +1,7 @@
 // The chair's desk, with the controls that don't belong to any one corner.
 import icons { Icon }
 
-import ../game { game }
-import ../rules/counts { Ruling }
+import ../game { Control, game }
 import ../rules/gym { highest_minimum }
 import ./ruling_button { RulingButton }
 
@@ -30,7 +29,7 @@ view MinimumPicker(game: game) {
     for minimum in 1..=highest_minimum {
       <RulingButton
         game={game}
-        ruling={Ruling.set_minimum(minimum)}
+        control={Control.minimum(minimum)}
         class="minimum-choice"
         aria-label="Set the minimum to {minimum}"
         aria-pressed={minimum == game.gym.minimum}

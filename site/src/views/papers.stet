@@ -15,13 +15,19 @@ table Paper | label: Str {
 pub view Papers(game: game) {
   var paper = Paper.cliques
 
+  // A row that goes from under the pointer never hears it leave.
+  fn turn_to(next: Paper) {
+    @paper = next
+    game.shine_on(none)
+  }
+
   <section class="papers">
     <tabs.Tabs
       id="papers"
       aria-label="Papers"
       items={Paper.all}
       selected={@paper}
-      on.select={@paper = value}
+      on.select={turn_to(value)}
     >
       view label(tab) { {tab.label} }
     </tabs.Tabs>

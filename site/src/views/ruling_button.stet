@@ -1,16 +1,15 @@
-import ../game { game }
-import ../rules/counts { Ruling }
+import ../game { Control, game }
 
 // Makes a ruling when it's pressed, and has the gym forecast that ruling while it's pointed at.
 // It's never truly disabled, so that it keeps the keyboard's focus through a count.
-pub view RulingButton(game: game, ruling: Ruling, children: view(), ...button) {
+pub view RulingButton(game: game, control: Control, children: view(), ...button) {
   <button
-    class.hinted={game.hint?.ruling == ruling}
-    aria-disabled={not game.allows(ruling)}
-    on.click={game.rule(ruling)}
-    on.pointerenter={game.consider(ruling)}
+    class.hinted={game.hint?.ruling == game.ruling_of(control)}
+    aria-disabled={not game.allows(control)}
+    on.click={game.rule(control)}
+    on.pointerenter={game.consider(control)}
     on.pointerleave={game.consider(none)}
-    on.focus={game.consider(ruling)}
+    on.focus={game.consider(control)}
     on.blur={game.consider(none)}
     ...
   >
