@@ -72,7 +72,9 @@ pub helper game(puzzle: Puzzle, on.win: Int) {
   }
 
   // No ruling is taken during a count, since it would apply to a gym that the player hasn't seen.
-  pub fn allows(control: Control) -> Bool { not @is_counting and @meeting.allows(ruling_of(control)) }
+  pub fn allows(control: Control) -> Bool {
+    not @is_counting and @meeting.allows(ruling_of(control))
+  }
 
   pub fn rule(control: Control) {
     if not allows(control) { return }

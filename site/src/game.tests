@@ -117,6 +117,14 @@ test "the principal's pick can't be closed" {
   expect tab.is_visible("Close Tigers") and not tab.is_visible("Close Bears")
 }
 
+test "the keyboard can find out that the principal's pick may still dissolve" {
+  tab = open_puzzle(8)
+  tab.focus("Close Axolotls")
+  tab.press("tab")
+  wait(1s)
+  expect tab.is_visible("The principal’s pick can’t be closed, but it can dissolve.")
+}
+
 type PuzzleIndex = Int where 0 <= it < 10
 type Choice = Int where 0 <= it < 17
 type Step = make(Choice) | make_and_skip(Choice) | make_and_undo_midway(Choice) | undo | start_over

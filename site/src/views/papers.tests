@@ -83,6 +83,12 @@ test "the roll shows that a follower goes with their friend, whatever their own 
   expect rows[28] == "Cleo with Bao Tigers Dragons Sloths"
 }
 
+test "the roll says which clique a student is in, which the pointer shows in the gym" {
+  tab = open_puzzle(3)
+  tab.press_in(role(:tab, "Who wants what"), "right")
+  expect tab.texts(css(".who"))[8] == "Imani Wrestlers"
+}
+
 test "a student in the gym says what they want" {
   tab = open_puzzle(3)
   expect tab.attribute(css(".student:nth-of-type(27)"), "data-tip")

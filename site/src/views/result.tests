@@ -48,6 +48,14 @@ test "a thread changes lanes when its student moves" {
   expect swimmer[1] > swimmer[0] + 56.0 and swimmer[1] < snail[1] < tiger[1]
 }
 
+test "one student can be followed through the chart without a pointer" {
+  tab = open_puzzle(1)
+  rule(tab, "Close Sharks")
+  tab.type("Follow a student", "Leo")
+  expect tab.count(css(".followed")) == 1 and tab.count(css(".followed:nth-child(12)")) == 1
+  expect tab.is_visible("Leo wants Sharks, then Snails.")
+}
+
 test "the verdict says whether it could be done in fewer" {
   tab = open_puzzle(1)
   rule(tab, "Close Sharks")
