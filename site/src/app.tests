@@ -105,6 +105,27 @@ test "reading the rules leaves the meeting as it was" {
   expect tab.count(css("dialog")) == 0 and tallies(tab) == "Closed 12 4 12 0"
 }
 
+test "whatever a tooltip says, the keyboard can find out too" {
+  set_time_limit(120s)
+  tab = open_puzzle(8)
+  for button in ["Set the minimum to 12", "Close Tigers", "Reopen Axolotls"] { rule(tab, button) }
+  for student in 0..44 {
+    tip = tab.attribute(css(".threads path:nth-child({student + 1})"), "data-tip")
+      else panic("no tip")
+    tab.type("Follow a student", tip.cut(' ').0)
+    expect tab.texts(css("figcaption [role=status]")) == [tip]
+    expect tab.count(css(".followed")) == 1
+    expect tab.attribute(css(".followed"), "data-tip") == tip
+  }
+
+  // Links and buttons show theirs on focus. The roll has what a student's says, the banners name a
+  // list's pictures, and the help explains a heart. Any other needs a way of its own.
+  tab.click("Play again")
+  tips = tab.count(css("[data-tip]"))
+  expect tab.count(css("a[data-tip], button[data-tip], .student, .ranking li, .votes small"))
+    == tips
+}
+
 test "the page fits a phone, a tablet and a laptop, from the opening to the chart" {
   set_time_limit(120s)
   tab = open_puzzle(6)
