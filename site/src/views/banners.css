@@ -37,7 +37,7 @@ h3 { grid-area: name; margin: 0; font-size: 0.9rem; line-height: 1.2; }
 .tally :global(svg) { width: 20px; height: 20px; fill: var(--gold); }
 
 .control { grid-area: button; padding-inline: 10px; font-weight: 600; }
-.locked { display: flex; align-items: center; justify-content: center; gap: 4px; min-height: 2rem; margin: 0; padding-inline: 4px; font-size: 0.85rem; }
+.locked { gap: 4px; padding-inline: 4px; border-color: transparent; background: none; box-shadow: none; opacity: 1; font-size: 0.85rem; }
 
 .shut { background: #39426b; box-shadow: none; color: #d5dbf2; }
 .shut h3 { color: inherit; }

@@ -66,17 +66,20 @@ view Banner(game: game, mascot: Mascot, column: Int) {
   </section>
 }
 
+// It's still a button while it's locked, so that the keyboard can reach its tooltip.
 view CornerButton(game: game, mascot: Mascot, is_open: Bool) {
-  live verb = if is_open { "Close" } else { "Reopen" }
+  live is_locked = is_open and game.meeting.puzzle.principals_pick == mascot
+  live label = if @is_locked { "Locked" } else if is_open { "Close" } else { "Reopen" }
 
-  if is_open and game.meeting.puzzle.principals_pick == mascot {
-    <p class="control locked" data-tip="The principal’s pick can’t be closed, but it can dissolve.">
-      <Icon name={icons.lock}/>
-      "Locked"
-    </p>
-  } else {
-    <RulingButton game={game} control={Control.corner(mascot)} class="control" aria-label="{@verb} {mascot.title}">
-      {@verb}
-    </RulingButton>
-  }
+  <RulingButton
+    game={game}
+    control={Control.corner(mascot)}
+    class="control"
+    class.locked={@is_locked}
+    aria-label="{@label} {mascot.title}"
+    data-tip={if @is_locked { "The principal’s pick can’t be closed, but it can dissolve." }}
+  >
+    if @is_locked { <Icon name={icons.lock}/> }
+    {@label}
+  </RulingButton>
 }

@@ -27,8 +27,8 @@ text { fill: var(--ink); font-size: 12px; text-anchor: middle; }
 
 .threads { fill: none; }
 .threads path { stroke: var(--team); opacity: 0.9; transition: opacity 0.15s; }
-.threads:hover path { opacity: 0.55; }
-.threads path:hover { opacity: 1; filter: drop-shadow(0 0 1px var(--ink)); stroke-width: 5; }
+.threads:is(:hover, :has(.followed)) path { opacity: 0.55; }
+.threads path:is(:hover, .followed) { opacity: 1; filter: drop-shadow(0 0 1px var(--ink)); stroke-width: 5; }
 
 /* The threads are drawn from left to right, in the order that things happened. */
 .threads { animation: unroll 1.4s ease-out; }

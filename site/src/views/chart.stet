@@ -17,7 +17,8 @@ const least_step = 62.0
 fn room_for_threads(window_width: Int) -> F64 { F64(min(window_width, 920) - 196) }
 
 // One unit of the drawing is one pixel, so that the names stay level with their lanes.
-pub view Chart(meeting: Meeting) {
+// `followed` is the position on the roll of a student whose thread should stand out.
+pub view Chart(meeting: Meeting, followed: Int?) {
   live counts = meeting.counts()
   live flow = Flow(meeting.puzzle.corners(), @counts)
   live gaps = F64(max(1, @counts.size - 1))
@@ -44,7 +45,7 @@ pub view Chart(meeting: Meeting) {
           height={@flow.height}
         />
       }
-      <Threads meeting={meeting} flow={@flow} step={@step}/>
+      <Threads meeting={meeting} flow={@flow} step={@step} followed={followed}/>
       for lane in @flow.lanes key lane.place {
         <g class="lane team-{team_of(lane.place)}" transform="translate(0 {lane.middle})">
           <Stops lane={lane} counts={@counts} step={@step} thread_width={@flow.thread_width}/>
@@ -91,11 +92,12 @@ view Heading(cause: Cause, left: F64, width: F64, height: F64) {
   </g>
 }
 
-view Threads(meeting: Meeting, flow: Flow, step: F64) {
+view Threads(meeting: Meeting, flow: Flow, step: F64, followed: Int?) {
   <g class="threads" stroke-width={flow.thread_width * 0.85}>
     for i, student in meeting.gym().roll.students key i {
       <path
         class="team-{shirt_of(student)}"
+        class.followed={followed == i}
         d={flow.thread(i, step)}
         data-tip={introduce(i, student)}
       />

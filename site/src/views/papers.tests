@@ -39,7 +39,7 @@ test "a clique isn't left picked out when its row goes from under the pointer" {
   tab.hover(css("tbody tr", showing: "Wrestlers"))
   tab.press_in(role(:tab, "Who wants what"), "right")
   tab.hover(css("h1"))
-  expect tab.is_visible("Amara") and tab.count(css(".spotlit")) == 0
+  expect tab.count(css(".who")) == 36 and tab.count(css(".spotlit")) == 0
 }
 
 test "whatever the keyboard does meanwhile, nobody is picked out once the pointer has left" {
@@ -78,7 +78,7 @@ test "the roll shows that a follower goes with their friend, whatever their own 
   tab.click(role(:tab, "Students"))
   rows = tab.texts(css("tbody tr"))
   expect rows.size == 36
-  expect rows[26] == "Zoe Wolves (shut) Sloths (here) Tigers Sloths"
+  expect rows[26] == "Zoe Zoe’s crew Wolves (shut) Sloths (here) Tigers Sloths"
   expect rows[27] == "Bao with Zoe Bears Tigers Sloths"
   expect rows[28] == "Cleo with Bao Tigers Dragons Sloths"
 }

@@ -12,9 +12,12 @@ h2 { margin: 0; outline: none; font-size: 1.8rem; }
 }
 
 figure { min-width: 0; margin: 12px 0 0; }
-figcaption { color: var(--muted-foreground); font-size: 0.85rem; text-align: center; }
+figcaption { display: flex; align-items: center; gap: 10px; margin-top: 4px; color: var(--muted-foreground); font-size: 0.85rem; }
+select { flex: none; width: auto; }
 
-/* The buttons stay in view on a screen that's too short for the chart. */
+/* The buttons stay in view on a screen that's too short for the chart, and don't cover the focus. */
+.result { scroll-padding-bottom: 4.5rem; }
+
 footer {
   position: sticky;
   bottom: 0;

@@ -1,6 +1,7 @@
 // The end of a puzzle.
 import widgets/dialog
 
+import ../names { introduce, name_of }
 import ../rules/meeting { Meeting }
 import ../rules/scores { stars_for }
 import ./chart { Chart }
@@ -19,16 +20,38 @@ pub view Result(meeting: Meeting, on.close, on.replay, children: view()) {
       </div>
       <Stars earned={stars_for(meeting.rulings_made(), meeting.puzzle.par)} class="award"/>
     </header>
-    <figure>
-      <Chart meeting={meeting}/>
-      <figcaption>"Each thread is one student, in the color of their first choice."</figcaption>
-    </figure>
+    <Migrations meeting={meeting}/>
     <footer>
       <button class="ghost" on.click={on.close()}>"Back to the gym"</button>
       <button on.click={on.replay()}>"Play again"</button>
       children()
     </footer>
   </dialog.Dialog>
+}
+
+// The list does for a keyboard or a finger what pointing at a thread does for a mouse.
+view Migrations(meeting: Meeting) {
+  var followed: Int? = none
+  live students = meeting.gym().roll.students
+
+  <figure>
+    <Chart meeting={meeting} followed={@followed}/>
+    <figcaption>
+      <select aria-label="Follow a student" value={edit @followed}>
+        <option value="">"Follow a student"</option>
+        for position in 0..@students.size {
+          <option value="{position}">{name_of(position)}</option>
+        }
+      </select>
+      <span role="status">
+        if @followed is some(position) {
+          {introduce(position, @students[position])}
+        } else {
+          "Each thread is one student, in the color of their first choice."
+        }
+      </span>
+    </figcaption>
+  </figure>
 }
 
 fn verdict(meeting: Meeting) -> Text {

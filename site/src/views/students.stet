@@ -1,4 +1,4 @@
-// The whole roll, with each student's own list and the friend that they stick with.
+// The whole roll, with each student's own list, and their clique or the friend that they stick with.
 import fields
 import extra/data_table
 
@@ -6,16 +6,21 @@ import ../game { game }
 import ../minutes { place_title }
 import ../names { name_of }
 import ../rules/gym { Gym }
+import ../rules/puzzle { Puzzle }
 import ./ranking { Ranking }
 
-data Row { position: Int, name: Text, friend: Text, place: Text }
+data Row { position: Int, name: Text, company: Text, place: Text }
 Row is fields.Fields
 
-fn rows_of(gym: Gym) -> List<Row> {
+fn rows_of(puzzle: Puzzle, gym: Gym) -> List<Row> {
+  clique_numbers = puzzle.clique_numbers()
   List.filled_by(gym.places.size, position => Row {
     position,
     name: name_of(position),
-    friend: gym.roll.students[position].friend.map(friend => name_of(friend)) else "",
+    company: match gym.roll.students[position].friend {
+      some(friend) => "with {name_of(friend)}"
+      none => puzzle.cliques[clique_numbers[position]].name
+    },
     place: place_title(gym.places[position]),
   })
 }
@@ -27,7 +32,7 @@ pub view Students(game: game) {
     data_table.column("place", "Where"),
   ]
   live table = data_table.table(
-    rows_of(game.gym),
+    rows_of(game.meeting.puzzle, game.gym),
     row => row.name,
     @columns,
     query: data_table.Query { page_size: 50 },
@@ -36,9 +41,7 @@ pub view Students(game: game) {
   <data_table.Table table={@table} label="Students" cards={false} class="ballots">
     view cell(row, field) {
       match field {
-        "name" => <span class="who">
-          {row.name} if row.friend != "" { <small>"with {row.friend}"</small> }
-        </span>
+        "name" => <span class="who">{row.name} <small>{row.company}</small></span>
         "place" => "{row.place}"
         else => <OwnList gym={game.gym} position={row.position}/>
       }
