@@ -105,6 +105,11 @@ proof fn alike_recounts(one: Gym, after_one: Count, other: Gym, after_other: Cou
 
 // Whether a corner that's shut got that way by dissolving, and not by being closed.
 pub fn was_dissolved(counts: [Count], mascot: Mascot) -> Bool {
+  claim result == any at, count in counts {
+    count.cause == :dissolved(mascot)
+      and every later in at..counts.size { counts[later].cause != :ruled(:close(mascot)) }
+  }
+
   for count in reverse counts {
     if count.cause == :dissolved(mascot) { return true }
     if count.cause == :ruled(:close(mascot)) { return false }

@@ -1,5 +1,5 @@
 // One attempt at a puzzle: the opening count, and a round for each ruling since.
-import ./counts { Count, Round, Ruling }
+import ./counts { Count, Round, Ruling, is_fair_recount, is_settled }
 import ./gym { Gym }
 import ./puzzle { Puzzle, is_opening_gym, keeps_to_ballot }
 import ./rulings { is_carried_out, is_in_order, is_out_of_order, round_of }
@@ -42,7 +42,35 @@ pub fn Meeting.rulings_made(self) -> Int {
   @rounds.size - 1
 }
 
-pub fn Meeting.counts(self) -> List<Count> { @rounds.flat_map(round => round.counts) }
+// One corner has dissolved fairly since `before`, or it had settled and one ruling was carried out.
+spec fn is_next_count(before: Gym, after: Count) -> Bool {
+  is_fair_recount(before, after)
+    or (is_settled(before)
+      and after.cause is :ruled(ruling)
+      and is_carried_out(ruling, before, after.gym))
+}
+
+// The gym, the minutes and the chart are all drawn from this.
+pub fn Meeting.counts(self) -> List<Count> {
+  claim result.size >= 1 and identical(result[0], @rounds[0].counts[0])
+  claim every i in 1..result.size { is_next_count(result[i - 1].gym, result[i]) }
+  claim identical(result[result.size - 1].gym, @gym())
+  claim result.count(count => count.cause is :ruled(_)) == @rulings_made()
+
+  var counts = List<Count>()
+  for done, round in @rounds {
+    invariant (done == 0) == counts.is_empty()
+    invariant done == 0 or identical(counts[0], @rounds[0].counts[0])
+    invariant done == 0 or identical(counts[counts.size - 1].gym, @rounds[done - 1].outcome())
+    invariant every i in 1..counts.size { is_next_count(counts[i - 1].gym, counts[i]) }
+    invariant counts.count(count => count.cause is :ruled(_)) == max(0, done - 1)
+
+    prove round.counts[1..].count(count => count.cause is :ruled(_)) == 0
+    counts.extend(round.counts)
+  }
+
+  counts
+}
 
 pub fn Meeting.allows(self, ruling: Ruling) -> Bool { is_in_order(@puzzle, @gym(), ruling) }
 

@@ -1,4 +1,5 @@
-// The whole roll, with each student's own list, and their clique or the friend that they stick with.
+// The whole roll, with each student's own list, and their clique or the friend that they stick
+// with.
 import fields
 import extra/data_table
 
