@@ -62,8 +62,10 @@ pub fn Meeting.counts(self) -> List<Count> {
     invariant (done == 0) == counts.is_empty()
     invariant done == 0 or identical(counts[0], @rounds[0].counts[0])
     invariant done == 0 or identical(counts[counts.size - 1].gym, @rounds[done - 1].outcome())
-    invariant every i in 1..counts.size { is_next_count(counts[i - 1].gym, counts[i]) }
     invariant counts.count(count => count.cause is :ruled(_)) == max(0, done - 1)
+
+    // Within a round each count is a recount, and the next round begins where it settled.
+    invariant every i in 1..counts.size { is_next_count(counts[i - 1].gym, counts[i]) }
 
     prove round.counts[1..].count(count => count.cause is :ruled(_)) == 0
     counts.extend(round.counts)

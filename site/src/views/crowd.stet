@@ -48,7 +48,7 @@ pub view Crowd(game: game, spots: [Point]) {
   }
 }
 
-// `look` picks the skin and the hair. Those lists have lengths with no common factor, so no two
+// `look` picks the skin and the hair. Those lists have lengths with no common factor, so few
 // students look the same.
 view Figure(student: Student, look: Int) {
   <ellipse class="shadow" cy="15" rx="11" ry="3.5"/>
