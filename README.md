@@ -3,14 +3,16 @@
 A puzzle game in a web page. A school is choosing its mascot by standing in corners, and you're the
 chair. Close a corner, reopen one or change the minimum, and watch the crowd cross the gym, until an
 underdog such as the Snails or the Toasters has the biggest corner. Each win ends with a chart that
-follows every student.
+follows every student, and can pick out any one of them.
 
-- **Who wants what** has each clique's votes and ranked list. **Students** has everyone's own list
-  and friend, and **Minutes** has each count so far.
+- **Who wants what** has each clique's votes and ranked list. **Students** has everyone's own list,
+  with their clique or friend, and **Minutes** has each count so far.
 - Point at a ruling, or tab to it, to see where it would send people first.
 - The fewest possible rulings earn three stars, and one more earns two. Undo and hints are free.
-- There are ten puzzles, whose best scores are kept in the browser. **Another school** makes up a new
-  one, and its address can be sent to a friend. A reload starts the puzzle over.
+- There are ten puzzles, whose best scores are kept in the browser. A win is saved as soon as its
+  ruling is made, even if the player leaves or undoes it while the crowd is still walking.
+- **Another school** makes up a new puzzle, and its address can be sent to a friend. An address whose
+  number is damaged says that the gym is empty.
 
 It's written in Stet, whose pages are experimental. It has only been tried in Chromium.
 
@@ -18,6 +20,18 @@ It's written in Stet, whose pages are experimental. It has only been tried in Ch
     stet prove          # proves the rules
     stet test           # runs the tests, some of them in Chromium
     stet release        # writes the site to site/dist, to be served from the top of a site
+
+## Questions for the owner
+
+The brief doesn't settle these.
+
+- **Should a half-played puzzle be kept?** A reload, or a visit to another puzzle and Back, starts it
+  over without warning. Its rulings could be saved in the browser or in the address.
+- **Should wins at other schools be saved?** They aren't, since there's no end to them. The latest
+  few could be.
+- **Is "merge" meant to be a ruling?** The brief's first line has it, but its list of what the chair
+  may do doesn't. Here it's what happens when a corner shuts and its crowd joins others. A ruling of
+  its own could change every par.
 
 ## The rules
 
@@ -35,8 +49,6 @@ The brief left these open, so they're this page's choices.
   A tie isn't enough, and the bleachers count for nobody. The vote then takes no more rulings.
 - The minimum is from 1 to 12, and changing it by any amount is one ruling.
 - A friend may be a follower too, but friends never form a ring.
-- The brief's "merge" is what happens when a corner shuts and its crowd joins others. It isn't a
-  ruling of its own.
 - Some puzzles have a principal's pick, which the chair can't close, though it can dissolve.
 
 ## What's proved
@@ -54,6 +66,9 @@ These hold for any students, any lists and any rulings.
   open a corner that isn't on the ballot. Every other ruling is taken.
 - A ruling makes its one change and no other, and one that's refused changes nothing.
 - A meeting is won exactly when the underdog has the strictly biggest corner of the settled gym.
+- A meeting's list of counts runs from its opening to where it now stands. Each count is one fair
+  recount or one ruling on from the last, and it has as many rulings as were made.
+- A shut corner counts as dissolved just when it has dissolved and hasn't been closed since.
 - Undo takes back exactly the last ruling and what it set off.
 - The migrations between two counts list each pair of places that anyone moved between, once, with
   the right number and the biggest first. A forecast has the migrations of the first count at which
@@ -90,7 +105,11 @@ Several of these use a plain model of the vote, rules/model.tests, which calls n
   pinned by a digest, and four are opened in the page. A failure there means that old links would
   change, so mend the code and not the test.
 - That a school is found for the numbers that are tried, and that a full gym has spots and names.
-- That the page saves a win under the right puzzle, keeps wins from two tabs, and reads old scores.
+- That the page saves a win under the right puzzle however the player leaves, keeps wins from two
+  tabs, and reads old scores.
+- That an address shows what it names or says that it can't, in light colors on any device.
+- That a dimmed button does nothing, and that the keyboard can find out what each tooltip says. Only
+  a pointer can tell which figure on the floor is which student.
 - All that's drawn or said: the banners, where students stand and walk, the arrows, the tables, the
   announcer, the words of a hint, the chart and the stars. Page tests read these back, and try double
   clicks, undoing in the middle of a count, resizing and random presses. One compares the banners with
@@ -110,4 +129,5 @@ Several of these use a plain model of the vote, rules/model.tests, which calls n
 
 The page uses Stet's look, data_table, dialog, tabs, tooltips and icons. It leaves out extra/undo,
 since a meeting already keeps its rounds for the chart, and widgets/shortcuts, since every control is
-a button that the keyboard reaches.
+one that the keyboard reaches. The chart's list of students is a plain select and not a combobox, so
+that the arrow keys step from thread to thread.
