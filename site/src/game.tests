@@ -115,6 +115,9 @@ test "the principal's pick can't be closed" {
   tab = open_puzzle(8)
   expect tab.has_text(css(".banner.team-bears"), "Locked")
   expect tab.is_visible("Close Tigers") and not tab.is_visible("Close Bears")
+  tab.focus("Locked Bears")
+  tab.press("enter")
+  expect tab.is_disabled("Locked Bears") and tab.is_visible("0 made")
 }
 
 test "the keyboard can find out that the principal's pick may still dissolve" {
