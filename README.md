@@ -1,18 +1,25 @@
 # Corners of the Gym
 
 A puzzle game in a web page. A school is choosing its mascot by standing in corners, and you're the
-chair. Close a corner, reopen one or change the minimum, and watch the crowd cross the gym, until an
-underdog such as the Snails or the Toasters has the biggest corner. Each win ends with a chart that
-follows every student, and can pick out any one of them.
+chair. Close a corner, reopen one, merge two or change the minimum, and watch the crowd cross the gym,
+until an underdog such as the Snails or the Toasters has the biggest corner. Each win ends with a
+chart that follows every student, and can pick out any one of them. It opens at the winning count.
 
 - **Who wants what** has each clique's votes and ranked list. **Students** has everyone's own list,
-  with their clique or friend, and **Minutes** has each count so far.
-- Point at a ruling, or tab to it, to see where it would send people first.
+  with their clique or friend, and **Minutes** has each count so far. Where these are below the gym,
+  as on a phone, every corner's head count stays in view above them.
+- Point at a ruling, or tab to it, to see where it would send people first. No arrow's number covers
+  the minimum.
+- To merge, press **Merge** on the guest's banner and then **Host** on a bigger corner's. Until then
+  no other ruling can be made, and **Cancel** or Escape backs out for free.
 - The fewest possible rulings earn three stars, and one more earns two. Undo and hints are free.
-- There are ten puzzles, whose best scores are kept in the browser. A win is saved as soon as its
+- There are fourteen puzzles, whose best scores are kept in the browser. A win is saved as soon as its
   ruling is made, even if the player leaves or undoes it while the crowd is still walking.
 - **Another school** makes up a new puzzle, and its address can be sent to a friend. An address whose
-  number is damaged says that the gym is empty.
+  number is damaged says that the gym is empty. It leads to `/?merger=N` from a puzzle that allows
+  merging, and to `/?school=N` from any other. Both have pars from 2 to 4.
+- A half-played puzzle starts over on a reload, and wins at made-up schools aren't saved.
+- A school opens, and a hint comes, within two seconds.
 
 It's written in Stet, whose pages are experimental. It has only been tried in Chromium.
 
@@ -21,22 +28,10 @@ It's written in Stet, whose pages are experimental. It has only been tried in Ch
     stet test           # runs the tests, some of them in Chromium
     stet release        # writes the site to site/dist, to be served from the top of a site
 
-## Questions for the owner
-
-The brief doesn't settle these.
-
-- **Should a half-played puzzle be kept?** A reload, or a visit to another puzzle and Back, starts it
-  over without warning. Its rulings could be saved in the browser or in the address.
-- **Should wins at other schools be saved?** They aren't, since there's no end to them. The latest
-  few could be.
-- **Is "merge" meant to be a ruling?** The brief's first line has it, but its list of what the chair
-  may do doesn't. Here it's what happens when a corner shuts and its crowd joins others. A ruling of
-  its own could change every par.
-
 ## The rules
 
 1. Every student stands in exactly one open corner, or sits on the bleachers.
-2. An independent student takes the highest-ranked open corner on their list, and the bleachers if
+2. An independent student takes the highest-ranked open option on their list, and the bleachers if
    there's none.
 3. A follower goes with their friend, whatever their own list says, and even to the bleachers.
 4. Corners under the minimum dissolve one at a time, smallest first, with a recount after each.
@@ -50,6 +45,26 @@ The brief left these open, so they're this page's choices.
 - The minimum is from 1 to 12, and changing it by any amount is one ruling.
 - A friend may be a follower too, but friends never form a ring.
 - Some puzzles have a principal's pick, which the chair can't close, though it can dissolve.
+
+### Merging
+
+Puzzles 11 to 14 and the schools at `/?merger=N` allow merging, and none of them can be won in par
+without it. Puzzles 1 to 10 and `/?school=N` offer none.
+
+- A merge is one ruling. It moves an open corner, the guest, in with a strictly bigger one, the host.
+  The guest's whole crowd moves, and nobody else does.
+- Neither may already be in a pair, so no corner holds more than two mascots, though several pairs
+  may stand at once. The principal's pick may be a host, but never a guest. The underdog may be either.
+- The guest stays an open option on everyone's list. Whoever chooses it, then or later, stands in the
+  host's corner and counts for the host.
+- A pair is one corner, under the host's name, for the minimum, the tie for smallest and the lead. So
+  an underdog can't win while it's a guest.
+- When a host is closed or dissolves, its guest shuts in the same way at the same count. Each can then
+  be reopened, alone.
+- A guest can't be closed. Its button is Split, one ruling that gives it its own corner back, where
+  the minimum applies as usual.
+- Par is the true fewest rulings, and a hint begins a shortest win, counting merges and splits
+  wherever they're allowed.
 
 ## What's proved
 
