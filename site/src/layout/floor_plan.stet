@@ -3,6 +3,9 @@ import ../rules/mascots { Mascot }
 import ../rules/roll { Place }
 import ./point { Point }
 
+// The minimum is painted in this circle.
+pub const center_circle_radius = 50.0
+
 pub const bleachers_width = 124.0
 pub const bench_count = 4
 const seats_per_bench = 12

@@ -1,5 +1,5 @@
 // The gym's fittings: the floorboards, the painted lines, the corners and the bleachers.
-import ../layout/floor_plan { Berth, FloorPlan, bench_count, bleachers_width }
+import ../layout/floor_plan { Berth, FloorPlan, bench_count, bleachers_width, center_circle_radius }
 import ../rules/gym { Gym }
 import ../rules/mascots { Mascot }
 
@@ -31,7 +31,7 @@ view Markings(plan: FloorPlan, minimum: Int) {
     <path d="M0 {-plan.height / 2.0}v{plan.height}"/>
     <path d={@key} transform="translate({-plan.court_width / 2.0})"/>
     <path d={@key} transform="scale(-1 1) translate({-plan.court_width / 2.0})"/>
-    <circle r="50"/>
+    <circle r={center_circle_radius}/>
     <text class="caption" y="-16">"MINIMUM"</text>
     <text class="minimum" y="29">"{minimum}"</text>
   </g>

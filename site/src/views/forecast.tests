@@ -71,3 +71,12 @@ test "an arrow runs from the corner that's closing toward the one that gains" {
     numbers_in(tab.attribute(css(".shaft"), "d")) else panic("no arrow")
   expect tail_x > 600.0 and tail_y < 235.0 and tip_x < 300.0 and tip_y > 235.0
 }
+
+test "the number on an arrow across center court leaves the minimum clear" {
+  tab = open_puzzle(1)
+  tab.resize(each(390, 1280), 800)
+  tab.hover("Close Sharks")
+  expect tab.texts(css(".arrow")) == ["8"]
+  badge = tab.bounding_box(css(".arrow circle"))
+  expect not tab.bounding_boxes(css(".markings text")).any(words => words.overlaps(badge))
+}
