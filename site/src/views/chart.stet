@@ -26,7 +26,13 @@ pub view Chart(meeting: Meeting, followed: Int?) {
   live width = @step * @gaps + 2.0 * margin
   live height = @flow.height + heading_height
 
-  <div class="chart" tabindex="0" role="group" aria-label="Chart of migrations">
+  // If the chart is too wide for the screen, it opens at its end, where the win is.
+  task show_the_win {
+    await next_draw()
+    Window.scroll("chart", @width.ceil().to_int() else panic("a chart's width is finite"), 0)
+  }
+
+  <div id="chart" class="chart" tabindex="0" role="group" aria-label="Chart of migrations">
     <div class="names">
       for lane in @flow.lanes key lane.place { <LaneName lane={lane}/> }
     </div>

@@ -1,6 +1,9 @@
 import test_tabs { BrowserTab, css, wait }
 
-import ../playing { announcement, numbers_in, open_puzzle, rule, tallies, wait_for_count }
+import ../playing {
+  announcement, button_for, numbers_in, open_puzzle, rule, tallies, wait_for_count,
+}
+import ../puzzles/agenda { solutions }
 
 with test_tabs
 
@@ -10,6 +13,15 @@ fn lane(tab: BrowserTab, team: Str) -> Text { tab.texts(css(".lane.team-{team} .
 fn thread(tab: BrowserTab, student: Int) -> List<F64> {
   path = tab.attribute(css(".threads path:nth-child({student + 1})"), "d") else ""
   path.split_text(" C").list().filter_map(segment => (segment.cut_last(' ').1 else "").to_float())
+}
+
+// This part of the chart isn't scrolled out of its box, or under the names or the buttons.
+fn is_in_view(tab: BrowserTab, selector: Str) -> Bool {
+  (part, chart) = (tab.bounding_box(css(selector)), tab.bounding_box(css(".chart")))
+  (names, buttons) = (tab.bounding_box(css(".names")), tab.bounding_box(css("dialog footer")))
+  names.x + names.width <= part.x
+    and part.x + part.width <= chart.x + chart.width
+    and part.y + part.height <= buttons.y
 }
 
 test "the result waits for the last recount" {
@@ -130,4 +142,20 @@ test "threads have their students' colors, and a bar is as tall as its crowd" {
     i => numbers_in(tab.attribute(css(".lane.team-snails .stop:nth-of-type({i})"), "height"))
   )
   expect heights == [30.0, 86.0]
+}
+
+test "on a phone the chart opens with the winning count in view, and scrolls back to the first" {
+  set_time_limit(120s)
+  tab = open_puzzle(10)
+  tab.resize(390, 740)
+  for ruling in solutions[9] { rule(tab, button_for(ruling)) }
+  for _ in 0..2 {
+    expect is_in_view(tab, ".lane.team-toasters .heads:last-of-type")
+    expect tab.texts(css(".lane.team-toasters .heads:last-of-type")) == ["30"]
+    expect not is_in_view(tab, ".lane.team-bears .heads")
+    tab.scroll_by(css(".chart"), -2000.0, 0.0)
+    expect is_in_view(tab, ".lane.team-bears .heads")
+    tab.click("Back to the gym")
+    tab.click("See the chart")
+  }
 }
