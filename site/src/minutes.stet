@@ -1,5 +1,5 @@
 // Puts each count into words.
-import ./rules/counts { Count, Ruling }
+import ./rules/counts { Count, Ruling, was_dissolved }
 import ./rules/gym { Gym }
 import ./rules/mascots { Mascot }
 import ./rules/migrations { Migration, migrations }
@@ -38,6 +38,13 @@ pub fn ruling_words(ruling: Ruling) -> Text {
     :reopen(mascot) => "reopen the {mascot.title}"
     :set_minimum(minimum) => "set the minimum to {minimum}"
   }
+}
+
+// What a corner shows in place of a head count, if it has none at the last of these counts.
+pub fn why_uncounted(counts: [Count], mascot: Mascot) -> Text? {
+  if counts[counts.size - 1].gym.open.has(mascot) { return none }
+
+  if was_dissolved(counts, mascot) { "Dissolved" } else { "Closed" }
 }
 
 pub fn place_title(place: Place) -> Text {

@@ -4,7 +4,7 @@ import icons { Icon }
 
 import ../game { Control, game }
 import ../layout/floor_plan { Berth, FloorPlan }
-import ../rules/counts { was_dissolved }
+import ../minutes { why_uncounted }
 import ../rules/mascots { Mascot }
 import ./portrait { Portrait }
 import ./ruling_button { RulingButton }
@@ -48,18 +48,14 @@ view Banner(game: game, mascot: Mascot, column: Int) {
   >
     <Portrait mascot={mascot} class="portrait"/>
     <h3>{mascot.title}</h3>
-    if @is_open {
+    if why_uncounted(game.counts, mascot) is some(reason) {
+      <p class="tally"><small>{reason}</small></p>
+    } else {
       <p class="tally">
         <b>"{game.gym.crowd(mascot)}"</b>
         if game.gym.is_led_by(mascot) {
           <Icon name={icons.crown} role="img" aria-label="in the lead"/>
         }
-      </p>
-    } else {
-      <p class="tally">
-        <small>
-          if was_dissolved(game.counts, mascot) { "Dissolved" } else { "Closed" }
-        </small>
       </p>
     }
     <CornerButton game={game} mascot={mascot} is_open={@is_open}/>

@@ -4,6 +4,7 @@ import widgets/tabs
 import ../game { game }
 import ../minutes { Minute, minutes_of }
 import ./cliques { Cliques }
+import ./head_counts { HeadCounts }
 import ./students { Students }
 
 table Paper | label: Str {
@@ -22,6 +23,7 @@ pub view Papers(game: game) {
   }
 
   <section class="papers">
+    <HeadCounts game={game}/>
     <tabs.Tabs
       id="papers"
       aria-label="Papers"

@@ -1,0 +1,32 @@
+import test_tabs { BrowserTab, css, wait }
+
+import ../playing { open_puzzle, rule }
+
+with test_tabs
+
+fn head_counts(tab: BrowserTab) -> Text { tab.texts(css(".head-counts li")).join(", ") }
+
+test "a phone has every head count above the lists, and they keep pace with the banners" {
+  tab = open_puzzle(2)
+  expect not tab.is_visible(css(".head-counts"))
+  tab.resize(390, 740)
+  expect head_counts(tab) == "Dragons 7, Pigeons 4, Sharks 6, Tigers 3, Wolves 14"
+  rule(tab, "Close Wolves")
+  tab.click("Set the minimum to 5")
+  expect head_counts(tab) == "Dragons 15, Pigeons 4, Sharks 12, Tigers 3, Wolves Closed"
+  wait(2s)
+  expect head_counts(tab) == "Dragons 15, Pigeons 7, Sharks 12, Tigers Dissolved, Wolves Closed"
+}
+
+test "the head counts are on the screen with the last list, even on a phone that's on its side" {
+  (width, height) = each((390, 740), (740, 390))
+  tab = open_puzzle(10)
+  tab.resize(width, height)
+  tab.scroll_by(css("html"), 0.0, 3000.0)
+  list = tab.bounding_box(css("tbody tr:last-child"))
+  counts = tab.bounding_boxes(css(".head-counts b"))
+  expect counts.size == 6 and list.y + list.height <= F64(height)
+  for count in counts {
+    expect 0.0 <= count.y < list.y - count.height and 0.0 <= count.x < F64(width) - count.width
+  }
+}
