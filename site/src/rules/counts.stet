@@ -1,6 +1,6 @@
 // How the gym settles: corners that are too small dissolve one at a time, with a recount after
 // each.
-import ./gym { Gym, Minimum, alike_gyms_place_alike, is_alike, is_smallest }
+import ./gym { Gym, Minimum, alike_gyms_place_alike, has_shut, is_alike, is_smallest }
 import ./mascots { Mascot }
 
 pub type Ruling = close(Mascot) | reopen(Mascot) | set_minimum(Minimum)
@@ -11,7 +11,7 @@ pub type Cause = opening | ruled(Ruling) | dissolved(Mascot)
 pub data Count { cause: Cause, gym: Gym }
 
 pub spec fn is_settled(gym: Gym) -> Bool {
-  every mascot in gym.open { gym.crowd(mascot) >= gym.minimum }
+  every mascot in gym.open { gym.is_guest(mascot) or gym.crowd(mascot) >= gym.minimum }
 }
 
 // Exactly one corner has gone since `before`. It was under the minimum, and it was the smallest.
@@ -21,11 +21,7 @@ pub spec fn is_fair_recount(before: Gym, after: Count) -> Bool {
   before.open.has(mascot)
     and before.crowd(mascot) < before.minimum
     and is_smallest(before, mascot)
-    and identical(after.gym.roll, before.roll)
-    and after.gym.minimum == before.minimum
-    and every other: Mascot {
-      after.gym.open.has(other) == (before.open.has(other) and other != mascot)
-    }
+    and has_shut(mascot, before, after.gym)
 }
 
 // The opening or one ruling, and then each recount that it sets off.
@@ -34,10 +30,11 @@ pub type Round { pub readonly counts: List<Count> }
   claim every i in 1..@counts.size { is_fair_recount(@counts[i - 1].gym, @counts[i]) }
   claim is_settled(@counts[@counts.size - 1].gym)
 
-  // Dissolving never changes a student, and never opens a corner.
+  // Dissolving never changes a student, opens a corner or makes a pair.
   claim every count in @counts {
     identical(count.gym.roll, @counts[0].gym.roll)
       and every mascot in count.gym.open { @counts[0].gym.open.has(mascot) }
+      and every pair in count.gym.pairs { @counts[0].gym.pairs.has(pair) }
   }
 
 pub fn Round.new(take first: Count) -> Round {
@@ -103,16 +100,25 @@ proof fn alike_recounts(one: Gym, after_one: Count, other: Gym, after_other: Cou
   alike_gyms_place_alike(one, other)
 }
 
-// Whether a corner that's shut got that way by dissolving, and not by being closed.
+// The name of the corner that this mascot was in as the count at `at` began.
+fn corner_before(counts: [Count], at: Int, mascot: Mascot) -> Mascot {
+  if at == 0 { mascot } else { counts[at - 1].gym.host_of(mascot) else mascot }
+}
+
+// Whether a mascot that's shut got that way by dissolving, and not by being closed. A guest goes
+// the way of its host.
 pub fn was_dissolved(counts: [Count], mascot: Mascot) -> Bool {
   claim result == any at, count in counts {
-    count.cause == :dissolved(mascot)
-      and every later in at..counts.size { counts[later].cause != :ruled(:close(mascot)) }
+    count.cause == :dissolved(corner_before(counts, at, mascot))
+      and every later in at..counts.size {
+        counts[later].cause != :ruled(:close(corner_before(counts, later, mascot)))
+      }
   }
 
-  for count in reverse counts {
-    if count.cause == :dissolved(mascot) { return true }
-    if count.cause == :ruled(:close(mascot)) { return false }
+  for at, count in reverse counts {
+    corner = corner_before(counts, at, mascot)
+    if count.cause == :dissolved(corner) { return true }
+    if count.cause == :ruled(:close(corner)) { return false }
   }
 
   false
