@@ -22,8 +22,8 @@ fn minute_of(before: Gym, count: Count) -> Minute {
     :ruled(ruling) => Minute {
       event: "You {ruling_words(ruling)}.",
       effect: match ruling {
-        :close(_) => departures(moves)
-        :reopen(_) => arrivals(moves)
+        :close(_) | :merge(_) => departures(moves)
+        :reopen(_) | :split(_) => arrivals(moves)
         :set_minimum(_) => shortfall(count.gym)
       },
       is_ruling: true,
@@ -37,6 +37,8 @@ pub fn ruling_words(ruling: Ruling) -> Text {
     :close(mascot) => "close the {mascot.title}"
     :reopen(mascot) => "reopen the {mascot.title}"
     :set_minimum(minimum) => "set the minimum to {minimum}"
+    :merge(pair) => "merge the {pair.guest.title} into the {pair.host.title}"
+    :split(guest) => "split the {guest.title}"
   }
 }
 

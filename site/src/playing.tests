@@ -23,6 +23,8 @@ pub fn button_for(ruling: Ruling) -> Text {
     :close(mascot) => "Close {mascot.title}"
     :reopen(mascot) => "Reopen {mascot.title}"
     :set_minimum(minimum) => "Set the minimum to {minimum}"
+    :merge(pair) => "Host {pair.guest.title} with {pair.host.title}"
+    :split(guest) => "Split {guest.title}"
   }
 }
 

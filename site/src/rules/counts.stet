@@ -2,8 +2,15 @@
 // each.
 import ./gym { Gym, Minimum, alike_gyms_place_alike, has_shut, is_alike, is_smallest }
 import ./mascots { Mascot }
+import ./pairs { Pair }
 
-pub type Ruling = close(Mascot) | reopen(Mascot) | set_minimum(Minimum)
+// A split names the guest.
+pub type Ruling =
+  | close(Mascot)
+  | reopen(Mascot)
+  | set_minimum(Minimum)
+  | merge(Pair)
+  | split(Mascot)
 
 // Why the gym was counted.
 pub type Cause = opening | ruled(Ruling) | dissolved(Mascot)

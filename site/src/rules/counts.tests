@@ -1,5 +1,4 @@
 import ./helpers { roll_of }
-import ./pairs { Pair }
 
 const corners: List<Mascot> = [:wolves, :tigers, :snails, :bears]
 

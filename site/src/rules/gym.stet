@@ -7,8 +7,8 @@ pub const highest_minimum = 12
 
 pub type Minimum = Int where 1 <= it <= highest_minimum
 
-// `picks` has the option that each student has taken, and `places` has where that puts them. The two
-// differ just for those who have picked a guest.
+// `picks` has the option that each student has taken, and `places` has where that puts them. The
+// two differ just for those who have picked a guest.
 pub type Gym {
   pub readonly roll: Frozen<Roll>,
   pub readonly open: List<Mascot>,
@@ -58,7 +58,9 @@ pub fn Gym.is_single(self, mascot: Mascot) -> Bool {
 
 // The corners that are in use. A pair has one, under its host's name.
 pub fn Gym.corners(self) -> List<Mascot> {
-  claim every mascot: Mascot { result.has(mascot) == (@open.has(mascot) and not @is_guest(mascot)) }
+  claim every mascot: Mascot {
+    result.has(mascot) == (@open.has(mascot) and not @is_guest(mascot))
+  }
 
   @open.filter(mascot => not @is_guest(mascot))
 }
@@ -94,6 +96,13 @@ pub fn Gym.without(self, mascot: Mascot) -> Gym {
   guest = @guest_of(mascot)
   open = @open.filter(other => other != mascot and guest != other)
   Gym(@roll, open, @minimum, pairs: @pairs.filter(pair => not pair.has(mascot)))
+}
+
+// The gym once the guest has moved in with the host.
+pub fn Gym.with_pair(self, pair: Pair) -> Gym {
+  require pair.guest != pair.host and @is_single(pair.guest) and @is_single(pair.host)
+
+  Gym(@roll, @open, @minimum, pairs: @pairs + [pair])
 }
 
 // The corner in use that has the fewest people. In a tie, it's the first in the alphabet.

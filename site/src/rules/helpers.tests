@@ -51,6 +51,7 @@ pub data Sketch {
   underdog: Corner,
   closed: Shortlist,
   principals_pick: Corner?,
+  allows_merging: Bool,
   minimum: Minimum,
 }
 
@@ -63,6 +64,7 @@ pub fn Sketch.puzzle(self) -> Puzzle {
     rivals: corners.filter(mascot => mascot != corners[@underdog]),
     closed: @closed.map(corner => corners[corner]),
     principals_pick: @principals_pick.map(corner => corners[corner]),
+    allows_merging: @allows_merging,
     minimum: @minimum,
     par: 0,
     cliques: @cliques.map(clique => Clique {

@@ -7,6 +7,7 @@ pub table Mascot | title: Str {
   dragons        | "Dragons"
   geese          | "Geese"
   moths          | "Moths"
+  newts          | "Newts"
   pickles        | "Pickles"
   pigeons        | "Pigeons"
   potatoes       | "Potatoes"

@@ -45,7 +45,7 @@ test "only a ruling that's in order is offered or taken" (ruling: Ruling) {
   var meeting = Meeting(small_puzzle())
   is_allowed = match ruling {
     :close(mascot) => mascot is :bears | :sharks | :snails
-    :reopen(_) => false
+    :reopen(_) | :merge(_) | :split(_) => false
     :set_minimum(minimum) => minimum != 2
   }
 
@@ -75,7 +75,11 @@ fn expect_to_match_model(puzzle: Puzzle) {
       == model.ballot(puzzle).map(mascot => model.votes(puzzle, position, mascot))
     expect meeting.gym().heads(:bleachers) == model.votes(puzzle, position, none)
     expect meeting.is_won() == model.has_won(puzzle, position)
-    expect choices(puzzle, meeting.gym()) == model.fair_rulings(puzzle, position)
+    (offered, fair) = (choices(puzzle, meeting.gym()), model.fair_rulings(puzzle, position))
+    expect offered.size == fair.size and fair.all(ruling => offered.has(ruling))
+
+    // Old hints and schools depend on the order.
+    if not puzzle.allows_merging { expect offered == fair }
 
     var trial = meeting
     for ruling in model.fair_rulings(puzzle, position) {
@@ -94,6 +98,9 @@ fn expect_to_match_model(puzzle: Puzzle) {
 fn position_of(meeting: Meeting) -> Position {
   Position {
     open: meeting.gym().open.sorted_by(mascot => mascot.title),
+    hosts: meeting.gym().pairs
+      .map(pair => (pair.guest, pair.host))
+      .sorted_by(((guest, _)) => guest.title),
     minimum: meeting.gym().minimum,
   }
 }

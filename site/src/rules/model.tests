@@ -2,10 +2,33 @@
 // calls none of the page's code, so keep it apart from that even where they look alike.
 import ./counts { Ruling }
 import ./mascots { Mascot }
+import ./pairs { Pair }
 import ./puzzle { Puzzle }
 
-// `open` is in alphabetical order.
-pub data Position { open: List<Mascot>, minimum: Int }
+// `open` is in alphabetical order. So is `hosts`, which has each guest and then its host.
+pub data Position { open: List<Mascot>, hosts: List<(Mascot, Mascot)> = [], minimum: Int }
+
+// The corner where those who choose this mascot stand.
+pub fn home(position: Position, mascot: Mascot) -> Mascot {
+  for (guest, host) in position.hosts {
+    if guest == mascot { return host }
+  }
+
+  mascot
+}
+
+// The open mascots whose people stand in this corner.
+fn residents(position: Position, corner: Mascot) -> List<Mascot> {
+  position.open.filter(mascot => home(position, mascot) == corner)
+}
+
+fn shut(position: Position, corner: Mascot) -> Position {
+  Position {
+    open: position.open.filter(mascot => home(position, mascot) != corner),
+    hosts: position.hosts.filter(((_, host)) => host != corner),
+    minimum: position.minimum,
+  }
+}
 
 pub fn ballot(puzzle: Puzzle) -> List<Mascot> {
   (puzzle.rivals + [puzzle.underdog]).sorted_by(mascot => mascot.title)
@@ -15,7 +38,8 @@ pub fn ballot(puzzle: Puzzle) -> List<Mascot> {
 pub fn votes(puzzle: Puzzle, position: Position, corner: Mascot?) -> Int {
   var total = 0
   for clique in puzzle.cliques {
-    if clique.ranking.first_where(mascot => position.open.has(mascot)) == corner {
+    choice = clique.ranking.first_where(mascot => position.open.has(mascot))
+    if choice.map(mascot => home(position, mascot)) == corner {
       total += clique.size + clique.followers.size
     }
   }
@@ -24,11 +48,10 @@ pub fn votes(puzzle: Puzzle, position: Position, corner: Mascot?) -> Int {
 }
 
 fn settled(puzzle: Puzzle, take position: Position) -> Position {
+  corners = position.open.filter(mascot => home(position, mascot) == mascot)
+  sizes = corners.map(corner => votes(puzzle, position, corner))
   for size in 0..position.minimum {
-    if position.open.find_where(mascot => votes(puzzle, position, mascot) == size) is some(at) {
-      position.open.remove(at)
-      return settled(puzzle, position)
-    }
+    if sizes.find(size) is some(at) { return settled(puzzle, shut(position, corners[at])) }
   }
 
   position
@@ -51,6 +74,8 @@ pub fn fair_rulings(puzzle: Puzzle, position: Position) -> List<Ruling> {
   for mascot in ballot(puzzle) {
     if not position.open.has(mascot) {
       rulings.push(:reopen(mascot))
+    } else if home(position, mascot) != mascot {
+      rulings.push(:split(mascot))
     } else if puzzle.principals_pick != mascot {
       rulings.push(:close(mascot))
     }
@@ -60,15 +85,31 @@ pub fn fair_rulings(puzzle: Puzzle, position: Position) -> List<Ruling> {
     if minimum != position.minimum { rulings.push(:set_minimum(minimum)) }
   }
 
+  if not puzzle.allows_merging { return rulings }
+
+  alone = position.open.filter(mascot => residents(position, mascot) == [mascot])
+  for guest in alone {
+    for host in alone {
+      is_smaller = votes(puzzle, position, guest) < votes(puzzle, position, host)
+      if is_smaller and puzzle.principals_pick != guest {
+        rulings.push(:merge(Pair { guest, host }))
+      }
+    }
+  }
+
   rulings
 }
 
 pub fn after(puzzle: Puzzle, position: Position, ruling: Ruling) -> Position {
   var next = position
   match ruling {
-    :close(mascot) => next.open.retain(other => other != mascot)
+    :close(mascot) => next = shut(position, mascot)
     :reopen(mascot) => next.open = (next.open + [mascot]).sorted_by(other => other.title)
     :set_minimum(minimum) => next.minimum = minimum
+    :merge(pair) => {
+      next.hosts = (next.hosts + [(pair.guest, pair.host)]).sorted_by(((guest, _)) => guest.title)
+    }
+    :split(mascot) => next.hosts.retain(((guest, _)) => guest != mascot)
   }
 
   settled(puzzle, next)

@@ -28,6 +28,7 @@ pub data Puzzle {
   closed: List<Mascot> = [],
   // The chair can't close this corner, though it dissolves like any other.
   principals_pick: Mascot? = none,
+  allows_merging: Bool = false,
   minimum: Minimum,
   // The fewest rulings that can elect the underdog.
   par: Int,
@@ -110,9 +111,11 @@ pub fn Puzzle.clique_numbers(self) -> List<Int> {
 }
 
 // The gym has the puzzle's students and minimum, and all of its corners but the closed ones.
+// None has merged.
 pub spec fn is_opening_gym(puzzle: Puzzle, gym: Gym) -> Bool {
   is_roll_of(puzzle.cliques, gym.roll.students)
     and gym.minimum == puzzle.minimum
+    and gym.pairs.is_empty()
     and every mascot: Mascot {
       gym.open.has(mascot) == (is_on_ballot(puzzle, mascot) and not puzzle.closed.has(mascot))
     }

@@ -1,7 +1,8 @@
 // What the chair may rule, and what a ruling does.
 import ./counts { Count, Round, Ruling }
-import ./gym { Gym, highest_minimum }
+import ./gym { Gym, has_shut, highest_minimum }
 import ./mascots { Mascot }
+import ./pairs { Pair }
 import ./puzzle { Puzzle, is_on_ballot, keeps_to_ballot }
 
 // The underdog's corner is open, and has more people than each of the others.
@@ -15,8 +16,19 @@ pub spec fn is_elected(puzzle: Puzzle, gym: Gym) -> Bool {
 pub spec fn is_out_of_order(puzzle: Puzzle, gym: Gym, ruling: Ruling) -> Bool {
   is_elected(puzzle, gym)
     or changes_nothing(gym, ruling)
-    or (ruling is :close(closing) and puzzle.principals_pick == closing)
+    or (ruling is :close(closing) and (puzzle.principals_pick == closing or gym.is_guest(closing)))
     or (ruling is :reopen(opening) and not is_on_ballot(puzzle, opening))
+    or (ruling is :merge(pair) and not may_merge(puzzle, gym, pair))
+}
+
+// Both are open and neither is in a pair. The guest is the smaller, and isn't the principal's pick.
+pub spec fn may_merge(puzzle: Puzzle, gym: Gym, pair: Pair) -> Bool {
+  puzzle.allows_merging
+    and gym.open.has(pair.guest)
+    and gym.open.has(pair.host)
+    and every other in gym.pairs { not other.has(pair.guest) and not other.has(pair.host) }
+    and gym.crowd(pair.guest) < gym.crowd(pair.host)
+    and puzzle.principals_pick != pair.guest
 }
 
 pub spec fn changes_nothing(gym: Gym, ruling: Ruling) -> Bool {
@@ -24,6 +36,8 @@ pub spec fn changes_nothing(gym: Gym, ruling: Ruling) -> Bool {
     :close(mascot) => not gym.open.has(mascot)
     :reopen(mascot) => gym.open.has(mascot)
     :set_minimum(minimum) => minimum == gym.minimum
+    :merge(pair) => gym.pairs.has(pair)
+    :split(guest) => not gym.is_guest(guest)
   }
 }
 
@@ -34,15 +48,25 @@ pub fn is_in_order(puzzle: Puzzle, gym: Gym, ruling: Ruling) -> Bool {
   if gym.is_led_by(puzzle.underdog) { return false }
 
   match ruling {
-    :close(mascot) => gym.open.has(mascot) and puzzle.principals_pick != mascot
+    :close(mascot) => {
+      gym.open.has(mascot) and not gym.is_guest(mascot) and puzzle.principals_pick != mascot
+    }
     :reopen(mascot) => {
       not gym.open.has(mascot) and (mascot == puzzle.underdog or puzzle.rivals.has(mascot))
     }
     :set_minimum(minimum) => minimum != gym.minimum
+    :merge(pair) => {
+      puzzle.allows_merging
+        and puzzle.principals_pick != pair.guest
+        and gym.is_single(pair.guest)
+        and gym.is_single(pair.host)
+        and gym.crowd(pair.guest) < gym.crowd(pair.host)
+    }
+    :split(guest) => gym.is_guest(guest)
   }
 }
 
-// Every ruling that's in order.
+// Every ruling that's in order. Their order decides which hint is given and which school is drawn.
 pub fn choices(puzzle: Puzzle, gym: Gym) -> List<Ruling> {
   claim every ruling in result { not is_out_of_order(puzzle, gym, ruling) }
   claim if keeps_to_ballot(puzzle, gym) {
@@ -60,6 +84,8 @@ pub fn choices(puzzle: Puzzle, gym: Gym) -> List<Ruling> {
   }
 
   for minimum in 1..=highest_minimum { rulings.push(:set_minimum(minimum)) }
+  for pair in gym.pairs { rulings.push(:split(pair.guest)) }
+  if puzzle.allows_merging { rulings.append(merges_among(gym.open)) }
 
   prove every ruling: Ruling {
     if keeps_to_ballot(puzzle, gym) { rulings.has(ruling) or is_out_of_order(puzzle, gym, ruling) }
@@ -68,13 +94,28 @@ pub fn choices(puzzle: Puzzle, gym: Gym) -> List<Ruling> {
   rulings.filter(ruling => is_in_order(puzzle, gym, ruling))
 }
 
+fn merges_among(mascots: [Mascot]) -> List<Ruling> {
+  claim every guest in mascots {
+    every host in mascots { result.has(:merge(Pair { guest, host })) }
+  }
+
+  mascots.flat_map(guest => mascots.map(host => Ruling.merge(Pair { guest, host })))
+}
+
 // The ruling has made its one change, and no other.
 pub spec fn is_carried_out(ruling: Ruling, before: Gym, after: Gym) -> Bool {
+  if ruling is :close(closing) { return has_shut(closing, before, after) }
+
   minimum = if ruling is :set_minimum(chosen) { chosen } else { before.minimum }
-  identical(after.roll, before.roll) and after.minimum == minimum and every mascot: Mascot {
-    after.open.has(mascot)
-      == (ruling == :reopen(mascot) or (before.open.has(mascot) and ruling != :close(mascot)))
-  }
+  identical(after.roll, before.roll)
+    and after.minimum == minimum
+    and every mascot: Mascot {
+      after.open.has(mascot) == (ruling == :reopen(mascot) or before.open.has(mascot))
+    }
+    and every pair: Pair {
+      after.pairs.has(pair)
+        == (ruling == :merge(pair) or (before.pairs.has(pair) and ruling != :split(pair.guest)))
+    }
 }
 
 // The gym just after a ruling, before any corner has dissolved.
@@ -83,8 +124,12 @@ pub fn carry_out(ruling: Ruling, gym: Gym) -> Gym {
 
   match ruling {
     :close(mascot) => gym.without(mascot)
-    :reopen(mascot) => Gym(gym.roll, gym.open + [mascot], gym.minimum)
-    :set_minimum(minimum) => Gym(gym.roll, gym.open, minimum)
+    :reopen(mascot) => Gym(gym.roll, gym.open + [mascot], gym.minimum, pairs: gym.pairs)
+    :set_minimum(minimum) => Gym(gym.roll, gym.open, minimum, pairs: gym.pairs)
+    :merge(pair) => gym.with_pair(pair)
+    :split(guest) => {
+      Gym(gym.roll, gym.open, gym.minimum, pairs: gym.pairs.filter(pair => pair.guest != guest))
+    }
   }
 }
 

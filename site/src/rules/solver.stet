@@ -3,6 +3,7 @@ import ./counts { Round, Ruling, alike_rounds_go_alike }
 import ./gym { Gym, is_alike }
 import ./mascots { Mascot }
 import ./meeting { Meeting }
+import ./pairs { Pair }
 import ./plans {
   alike_gyms_elect_alike, alike_gyms_step_alike, is_hopeless, is_step, leads_to, is_shortest_plan,
   a_shortest_plan_sets_par, has_true_par, wins,
@@ -14,13 +15,17 @@ part proofs/solver
 
 data Attempt { gym: Gym, plan: List<Ruling> }
 
-type Key = (List<Mascot>, Int)
+type Key = (List<Mascot>, List<Pair>, Int)
 
-// The open corners and the minimum decide everything else about a gym.
+// The open corners, the pairs and the minimum decide everything else about a gym.
 fn key_of(gym: Gym) -> Key {
   claim is_key_of(result, gym)
 
-  (gym.open.sorted_by(mascot => Int(mascot)), gym.minimum)
+  (
+    gym.open.sorted_by(mascot => Int(mascot)),
+    gym.pairs.sorted_by(pair => Int(pair.guest)),
+    gym.minimum,
+  )
 }
 
 // Returns none if no rulings at all can win from here.

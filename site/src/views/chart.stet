@@ -73,6 +73,8 @@ table heading_words(cause: Cause) -> (Text, Text) {
   :ruled(:close(mascot))        => ("Close", mascot.title)
   :ruled(:reopen(mascot))       => ("Reopen", mascot.title)
   :ruled(:set_minimum(minimum)) => ("Minimum", "of {minimum}")
+  :ruled(:merge(pair))          => ("Merge", pair.guest.title)
+  :ruled(:split(guest))         => ("Split", guest.title)
   :dissolved(mascot)            => (mascot.title, "dissolve")
 }
 

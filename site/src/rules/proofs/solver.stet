@@ -3,7 +3,9 @@
 part of solver
 
 spec fn is_key_of(key: Key, gym: Gym) -> Bool {
-  key.1 == gym.minimum and every mascot: Mascot { key.0.has(mascot) == gym.open.has(mascot) }
+  key.2 == gym.minimum
+    and every mascot: Mascot { key.0.has(mascot) == gym.open.has(mascot) }
+    and every pair: Pair { key.1.has(pair) == gym.pairs.has(pair) }
 }
 
 // Each attempt's plan leads to its gym, where the underdog hasn't won.
