@@ -12,7 +12,7 @@ test "the gym shows every student, in the color of their first choice" {
 }
 
 test "an address with no puzzle says so, and leads to one" {
-  tab = open_tab(each("/?puzzle=0", "/?puzzle=11", "/locker-room"))
+  tab = open_tab(each("/?puzzle=0", "/?puzzle=15", "/locker-room"))
   expect tab.is_visible("This gym is empty")
   tab.click("Go to the first puzzle")
   expect tab.is_visible("Elect the Snails")
@@ -44,7 +44,7 @@ test "an unknown address has dark words on a device in dark mode" {
 
 test "every screen and dialog is drawn in light colors" {
   tab = open_tab(
-    each("/", "/?puzzle=11", "/?school=7", "/?school=x", "/locker-room", "/a/b?puzzle=1")
+    each("/", "/?puzzle=15", "/?school=7", "/?school=x", "/locker-room", "/a/b?puzzle=1")
   )
   if tab.is_visible("How to play") { tab.click("How to play") }
   for part in ["h2", "p", "a", "button"] {
@@ -83,7 +83,7 @@ test "a link that was sent to a friend shows the school that it always has" {
   expect tallies(tab) == crowds
 }
 
-test "a win at another school earns no stars in the ten puzzles" {
+test "a win at another school earns no stars in the numbered puzzles" {
   tab = open_puzzle(1)
   tab.visit("/?school=7")
   wait_for_count()

@@ -6,13 +6,15 @@ import ./rules/gym { Minimum }
 import ./rules/mascots { Mascot }
 import ./rules/meeting { Meeting }
 import ./rules/migrations { Migration, first_wave }
+import ./rules/pairs { Pair }
 import ./rules/puzzle { Puzzle }
 
 pub const walking_time = 1200ms
 const warning_time = 600ms
 
-// A button that makes a ruling. A corner has just one, which closes it or reopens it.
-pub type Control = corner(Mascot) | minimum(Minimum)
+// A button that makes a ruling. A `corner` closes, reopens or splits its mascot. A merge takes two
+// presses, on the guest's `merger` and then on the host's.
+pub type Control = corner(Mascot) | merger(Mascot) | minimum(Minimum)
 
 // `on.win` gets the number of rulings as soon as the winning one is made, since the player may not
 // stay to watch its counts.
@@ -20,6 +22,9 @@ pub helper game(puzzle: Puzzle, on.win: Int) {
   pub var meeting = Meeting(puzzle)
   pub var hint: Hint? = none
   var shown_count = 1
+
+  // The guest that has been picked for a merge, and is waiting for a host.
+  pub var picked: Mascot? = none
 
   // The clique that the pointer is on, in the gym or in the table.
   pub var spotlight: Int? = none
@@ -43,8 +48,10 @@ pub helper game(puzzle: Puzzle, on.win: Int) {
   pub live awaits_ruling = not @is_counting and not @meeting.is_won()
   pub live is_won = @meeting.is_won() and not @is_counting
 
-  pub live forecast: List<Migration> = if @considered is some(control) and allows(control) {
-    first_wave(@gym, ruling_of(control))
+  pub live forecast: List<Migration> = if @considered is some(control)
+      and allows(control)
+      and ruling_of(control) is some(ruling) {
+    first_wave(@gym, ruling)
   } else {
     []
   }
@@ -64,32 +71,67 @@ pub helper game(puzzle: Puzzle, on.win: Int) {
     }
   }
 
-  pub fn ruling_of(control: Control) -> Ruling {
+  // This is none if the button would only pick a guest, or back out.
+  fn ruling_of(control: Control) -> Ruling? {
     match control {
+      :corner(mascot) if @gym.is_guest(mascot) => :split(mascot)
       :corner(mascot) => if @gym.open.has(mascot) { :close(mascot) } else { :reopen(mascot) }
+      :merger(host) => {
+        guest = try @picked
+        if guest == host { none } else { :merge(Pair { guest, host }) }
+      }
       :minimum(minimum) => :set_minimum(minimum)
     }
   }
 
   // No ruling is taken during a count, since it would apply to a gym that the player hasn't seen.
+  // Nor is any but a merge while a guest is picked, so that missing the host's button costs nothing.
   pub fn allows(control: Control) -> Bool {
-    not @is_counting and @meeting.allows(ruling_of(control))
+    if @is_counting { return false }
+
+    if ruling_of(control) is some(ruling) {
+      (@picked is none or ruling is :merge(_)) and @meeting.allows(ruling)
+    } else {
+      control is :merger(guest)
+        and @gym.open.any(host => @meeting.allows(:merge(Pair { guest, host })))
+    }
   }
 
-  pub fn rule(control: Control) {
+  // Whether this is the next button to press, for a player who is taking the hint.
+  pub fn is_hinted(control: Control) -> Bool {
+    suggested = @hint?.ruling else return false
+    if suggested is :merge(pair) and @picked is none { return control == :merger(pair.guest) }
+
+    allows(control) and ruling_of(control) == suggested
+  }
+
+  pub fn press(control: Control) {
     if not allows(control) { return }
 
-    ruling = ruling_of(control)
+    if ruling_of(control) is some(ruling) {
+      rule(ruling)
+    } else if control is :merger(guest) {
+      @picked = if @picked is none { some(guest) } else { none }
+    }
+  }
+
+  fn rule(ruling: Ruling) {
     @meeting.rule(ruling)
     @considered = none
+    @picked = none
     @hint = none
     @shown_count += 1
     show_counts()
     if @meeting.is_won() { on.win(@meeting.rulings_made()) }
   }
 
+  pub fn back_out() { @picked = none }
+
   pub fn ask_for_hint() {
-    if @awaits_ruling { @hint = hint_for(@meeting) }
+    if not @awaits_ruling { return }
+
+    @picked = none
+    @hint = hint_for(@meeting)
   }
 
   pub fn consider(control: Control?) { @considered = control }
@@ -98,6 +140,7 @@ pub helper game(puzzle: Puzzle, on.win: Int) {
 
   pub fn skip_to_outcome() {
     show_counts.stop()
+    @picked = none
     @hint = none
     @shown_count = @all_counts.size
   }

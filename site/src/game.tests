@@ -1,6 +1,6 @@
 import test_tabs { BrowserTab, css, open_tab, wait }
 
-import ./playing { button_for, open_puzzle, rule, tallies, wait_for_count }
+import ./playing { make, open_puzzle, rule, tallies, wait_for_count }
 import ./puzzles/agenda { puzzles }
 import ./rules/model { Position }
 
@@ -128,15 +128,21 @@ test "the keyboard can find out that the principal's pick may still dissolve" {
   expect tab.is_visible("The principal’s pick can’t be closed, but it can dissolve.")
 }
 
-type PuzzleIndex = Int where 0 <= it < 10
-type Choice = Int where 0 <= it < 17
+type PuzzleIndex = Int where 0 <= it < puzzles.size
+type Choice = Int where 0 <= it < 32
 type Step = make(Choice) | make_and_skip(Choice) | make_and_undo_midway(Choice) | undo | start_over
 
 fn expect_to_show(tab: BrowserTab, puzzle: Puzzle, history: [Position]) {
   position = history[history.size - 1]
-  crowds = position.open.map(mascot => "{model.votes(puzzle, position, mascot)}")
+  corners = position.open.filter(mascot => model.home(position, mascot) == mascot)
+  crowds = corners.map(mascot => "{model.votes(puzzle, position, mascot)}")
   expect tab.texts(css(".banner:not(.shut) h3")) == position.open.map(mascot => copy mascot.title)
   expect tab.texts(css(".tally b")) == crowds
+  expect tab.count(css(".partner")) == 2 * position.hosts.size
+  for (guest, host) in position.hosts {
+    expect tab.is_visible("{guest.title} with {host.title}")
+  }
+
   expect tab.texts(css(".seated b")) == ["{model.votes(puzzle, position, none)}"]
   expect tab.texts(css(".minimum")) == ["{position.minimum}"]
   expect tab.is_visible("{history.size - 1} made")
@@ -159,12 +165,12 @@ test "whatever is pressed, the gym shows what the model says" (
     match step {
       :make(choice) | :make_and_skip(choice) => {
         ruling = rulings[choice % rulings.size]
-        tab.click(button_for(ruling))
+        make(tab, ruling)
         if step is :make_and_skip(_) and tab.is_visible("Skip") { tab.click("Skip") }
         history.push(model.after(puzzle, position, ruling))
       }
       :make_and_undo_midway(choice) => {
-        tab.click(button_for(rulings[choice % rulings.size]))
+        make(tab, rulings[choice % rulings.size])
         wait(2s)
         tab.click("Undo")
       }

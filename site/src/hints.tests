@@ -1,6 +1,6 @@
 import test_tabs { css }
 
-import ./playing { announcement, open_puzzle, rule, wait_for_count }
+import ./playing { announcement, open_puzzle, rule, take_hint, wait_for_count }
 import ./puzzles/agenda { puzzles }
 import ./rules/helpers { small_puzzle }
 import ./rules/puzzle { Clique }
@@ -11,11 +11,7 @@ test "following the hints wins each puzzle with three stars" {
   set_time_limit(120s)
   number = each(1..=puzzles.size)
   tab = open_puzzle(number)
-  for _ in 0..puzzles[number - 1].par {
-    tab.click("Hint")
-    tab.click(css(".hinted"))
-    wait_for_count()
-  }
+  for _ in 0..puzzles[number - 1].par { take_hint(tab) }
 
   expect tab.count(css("dialog .earned")) == 3
 }

@@ -44,7 +44,9 @@ pub fn ruling_words(ruling: Ruling) -> Text {
 
 // What a corner shows in place of a head count, if it has none at the last of these counts.
 pub fn why_uncounted(counts: [Count], mascot: Mascot) -> Text? {
-  if counts[counts.size - 1].gym.open.has(mascot) { return none }
+  gym = counts[counts.size - 1].gym
+  if gym.is_guest(mascot) { return "Guest" }
+  if gym.open.has(mascot) { return none }
 
   if was_dissolved(counts, mascot) { "Dissolved" } else { "Closed" }
 }

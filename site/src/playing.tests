@@ -2,6 +2,8 @@
 import test_tabs { BrowserTab, css, open_tab, wait }
 
 import ./rules/counts { Ruling }
+import ./rules/mascots { Mascot }
+import ./rules/pairs { Pair }
 
 pub fn open_puzzle(number: Int) -> BrowserTab {
   tab = open_tab("/?puzzle={number}")
@@ -18,14 +20,38 @@ pub fn rule(tab: BrowserTab, button: Str) {
   wait_for_count()
 }
 
-pub fn button_for(ruling: Ruling) -> Text {
+// Presses the ruling's button, or its two if it's a merge, and doesn't wait for the count.
+pub fn make(tab: BrowserTab, ruling: Ruling) {
+  if ruling is :merge(pair) { tab.click("Merge {pair.guest.title}") }
+  tab.click(button_for(ruling))
+}
+
+pub fn play(tab: BrowserTab, plan: [Ruling]) {
+  for ruling in plan {
+    make(tab, ruling)
+    wait_for_count()
+  }
+}
+
+pub fn merge(tab: BrowserTab, guest: Mascot, host: Mascot) { play(tab, [:merge(Pair { guest, host })]) }
+
+fn button_for(ruling: Ruling) -> Text {
   match ruling {
     :close(mascot) => "Close {mascot.title}"
     :reopen(mascot) => "Reopen {mascot.title}"
     :set_minimum(minimum) => "Set the minimum to {minimum}"
-    :merge(pair) => "Host {pair.guest.title} with {pair.host.title}"
+    :merge(pair) => "{pair.host.title} host {pair.guest.title}"
     :split(guest) => "Split {guest.title}"
   }
+}
+
+// Asks for a hint and presses what it points at, which for a merge is the guest and then the host.
+pub fn take_hint(tab: BrowserTab) {
+  tab.click("Hint")
+  is_merge = announcement(tab).contains("merge the")
+  tab.click(css(".hinted"))
+  if is_merge { tab.click(css(".hinted")) }
+  wait_for_count()
 }
 
 // What each banner says, in alphabetical order, and then the number on the bleachers.

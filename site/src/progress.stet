@@ -1,4 +1,4 @@
-// The scores for the ten puzzles, which are kept in the browser.
+// The scores for the numbered puzzles, which are kept in the browser.
 import storage
 
 import ./puzzles/agenda { puzzles }

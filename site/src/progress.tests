@@ -1,7 +1,7 @@
 import test_tabs { BrowserTab, css, open_tab, wait }
 
-import ./playing { button_for, open_puzzle, rule, tallies, wait_for_count }
-import ./puzzles/agenda { solutions }
+import ./playing { open_puzzle, play, rule, tallies, wait_for_count }
+import ./puzzles/agenda { puzzles, solutions }
 
 with test_tabs
 
@@ -9,21 +9,20 @@ fn stars_on_link(tab: BrowserTab, number: Int) -> Int {
   tab.count(css("nav a:nth-child({number}) .earned"))
 }
 
-fn stars_on_links(tab: BrowserTab) -> List<Int> {
-  List.filled_by(10, i => stars_on_link(tab, i + 1))
-}
-
-fn win(tab: BrowserTab, number: Int) {
-  for ruling in solutions[number - 1] { rule(tab, button_for(ruling)) }
+// The number and the stars of each puzzle that has any.
+fn stars_on_links(tab: BrowserTab) -> List<(Int, Int)> {
+  List
+    .filled_by(puzzles.size, i => (i + 1, stars_on_link(tab, i + 1)))
+    .filter(((_, stars)) => stars > 0)
 }
 
 test "a win earns stars for its own puzzle, and for no other" {
   set_time_limit(120s)
-  number = each(1..=10)
+  number = each(1..=puzzles.size)
   tab = open_puzzle(number)
-  win(tab, number)
+  play(tab, solutions[number - 1])
   tab.reload()
-  expect stars_on_links(tab) == List.filled_by(10, i => if i + 1 == number { 3 } else { 0 })
+  expect stars_on_links(tab) == [(number, 3)]
 }
 
 test "wins in two tabs are both kept" {
@@ -33,7 +32,7 @@ test "wins in two tabs are both kept" {
   wait_for_count()
   for tab in [one, other] {
     tab.reload()
-    expect stars_on_links(tab) == [3, 3, 0, 0, 0, 0, 0, 0, 0, 0]
+    expect stars_on_links(tab) == [(1, 3), (2, 3)]
   }
 }
 
@@ -73,7 +72,7 @@ test "leaving in the middle of a winning count keeps the win, for its own puzzle
   tab.click("Set the minimum to 8")
   tab.click(css("nav a:nth-child(1)"))
   wait_for_count()
-  expect tallies(tab) == "11 8 4 5 0" and stars_on_links(tab) == [0, 3, 0, 0, 0, 0, 0, 0, 0, 0]
+  expect tallies(tab) == "11 8 4 5 0" and stars_on_links(tab) == [(2, 3)]
 }
 
 test "a win is kept if the page is reloaded as soon as the last count shows" {
@@ -90,7 +89,7 @@ type Exit = reload | close | other_puzzle | other_school | undo | start_over
 // The pauses end before the first recount, between two, after the last and during the cheering.
 test "a puzzle has stars just when its winning ruling was made, however and whenever it's left" {
   set_time_limit(5m)
-  (minimum, earned) = each((8, 3), (7, 0))
+  (minimum, wins) = each((8, true), (7, false))
   tab = open_puzzle(2)
   tab.click("Set the minimum to {minimum}")
   wait(each(0s, 3s, 6s, 7s))
@@ -103,7 +102,7 @@ test "a puzzle has stars just when its winning ruling was made, however and when
     :start_over => tab.click("Start over")
   }
 
-  expect stars_on_links(open_tab("/")) == [0, earned, 0, 0, 0, 0, 0, 0, 0, 0]
+  expect stars_on_links(open_tab("/")) == if wins { [(2, 3)] } else { [] }
 }
 
 test "scores that can't be read don't stop the game" {
@@ -114,7 +113,7 @@ test "scores that can't be read don't stop the game" {
   expect stars_on_link(tab, 1) == 3
 }
 
-test "scores from an earlier visit count, and with all ten won the page opens at the first" {
+test "scores from before there was merging count, and with ten won the page opens at the eleventh" {
   tab = open_puzzle(3)
   tab.store(
     :local,
@@ -123,6 +122,23 @@ test "scores from an earlier visit count, and with all ten won the page opens at
       + `"moths":3,"axolotls":4,"blobfish":4,"toasters":6}}`,
   )
   tab.visit("/")
-  expect stars_on_links(tab) == [3, 2, 1, 3, 2, 1, 3, 2, 3, 2]
-  expect tab.is_visible("Elect the Snails")
+  expect stars_on_links(tab)
+    == [(1, 3), (2, 2), (3, 1), (4, 3), (5, 2), (6, 1), (7, 3), (8, 2), (9, 3), (10, 2)]
+  expect tab.is_visible("Elect the Newts")
+}
+
+test "with every puzzle won the page opens at the first" {
+  tab = open_puzzle(3)
+  scores = puzzles.map(puzzle => "\"{puzzle.underdog.name}\":9").join(",")
+  tab.store(:local, "corners-of-the-gym", `{"best":{` + scores + `}}`)
+  tab.visit("/")
+  expect stars_on_links(tab).size == puzzles.size and tab.is_visible("Elect the Snails")
+}
+
+test "puzzle 10 offers no merge, and leads on to one that does" {
+  tab = open_puzzle(10)
+  expect tab.count(css(".merger")) == 0
+  play(tab, solutions[9])
+  tab.click("Next puzzle")
+  expect tab.is_visible("Elect the Newts") and tab.count(css(".merger")) == 5
 }

@@ -2,8 +2,8 @@ import ../puzzles/agenda { puzzles }
 import ../rules/meeting { Meeting }
 import ../rules/rulings { choices }
 
-type PuzzleIndex = Int where 0 <= it < 10
-type Choice = Int where 0 <= it < 16
+type PuzzleIndex = Int where 0 <= it < puzzles.size
+type Choice = Int where 0 <= it < 32
 
 test "at every count, each thread is in its student's lane and clear of the others" (
   index: PuzzleIndex,
@@ -11,7 +11,8 @@ test "at every count, each thread is in its student's lane and clear of the othe
 ) {
   var meeting = Meeting(puzzles[index])
   for pick in picks {
-    if choices(meeting.puzzle, meeting.gym()).get(pick) is some(ruling) { meeting.rule(ruling) }
+    rulings = choices(meeting.puzzle, meeting.gym())
+    if not rulings.is_empty() { meeting.rule(rulings[pick % rulings.size]) }
   }
 
   flow = Flow(meeting.puzzle.corners(), meeting.counts())

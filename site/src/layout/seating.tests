@@ -4,8 +4,8 @@ import ../rules/roll { Place }
 import ../rules/rulings { choices }
 import ./floor_plan { Berth, most_students }
 
-type PuzzleIndex = Int where 0 <= it < 10
-type Choice = Int where 0 <= it < 16
+type PuzzleIndex = Int where 0 <= it < puzzles.size
+type Choice = Int where 0 <= it < 32
 
 // The place that a spot is in, going by the picture alone.
 fn apparent_place(plan: FloorPlan, spot: Point) -> Place {
@@ -23,7 +23,8 @@ test "everyone has a spot of their own, which is plainly in their place" (
 ) {
   var meeting = Meeting(puzzles[index])
   for pick in picks {
-    if choices(meeting.puzzle, meeting.gym()).get(pick) is some(ruling) { meeting.rule(ruling) }
+    rulings = choices(meeting.puzzle, meeting.gym())
+    if not rulings.is_empty() { meeting.rule(rulings[pick % rulings.size]) }
   }
 
   plan = FloorPlan(meeting.puzzle.corners(), is_narrow)

@@ -1,6 +1,7 @@
-// The ten puzzles, in the order that they're played.
+// The numbered puzzles, in the order that they're played.
 import ../rules/puzzle { Puzzle }
 import ./finals
 import ./lessons
+import ./mergers
 
-pub const puzzles: List<Puzzle> = lessons.puzzles + finals.puzzles
+pub const puzzles: List<Puzzle> = lessons.puzzles + finals.puzzles + mergers.puzzles

@@ -3,6 +3,7 @@ import ../rules/counts { Ruling }
 import ../rules/mascots { Mascot }
 import ../rules/meeting { Meeting }
 import ../rules/model
+import ../rules/pairs { Pair }
 import ../rules/solver { shortest_plan }
 
 // These were found by a separate program, which shares no code with the page.
@@ -17,6 +18,7 @@ pub const solutions: List<List<Ruling>> = [
   [:set_minimum(12), :close(:tigers), :reopen(:axolotls)],
   [:set_minimum(12), :reopen(:bears), :close(:dragons), :reopen(:blobfish)],
   [:close(:bears), :set_minimum(12), :reopen(:dragons), :close(:wolves), :reopen(:toasters)],
+  [:merge(Pair { guest: :tigers, host: :newts }), :close(:sharks)],
 ]
 
 test "each puzzle can be won in par, and no faster" {

@@ -1,4 +1,4 @@
-// The last four puzzles, which need several ideas at once.
+// Puzzles 7 to 10, which need several ideas at once.
 import ../rules/puzzle { Clique, Puzzle }
 
 pub const puzzles: List<Puzzle> = [moths, axolotls, blobfish, toasters]

@@ -1,6 +1,8 @@
 // The puzzles that allow merging. None of them can be won in par without it.
 import ../rules/puzzle { Clique, Puzzle }
 
+pub const puzzles: List<Puzzle> = [newts]
+
 pub const newts = Puzzle {
   title: "Room for one more",
   story: "New business: you may now merge a corner into a bigger one. The guests stay on "

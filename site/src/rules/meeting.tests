@@ -105,7 +105,7 @@ fn position_of(meeting: Meeting) -> Position {
   }
 }
 
-test "each of the ten puzzles matches the model, wherever it can be taken" {
+test "each numbered puzzle matches the model, wherever it can be taken" {
   set_time_limit(120s)
   expect_to_match_model(puzzles[each(0..puzzles.size)])
 }

@@ -14,6 +14,9 @@ pub view Announcer(game: game, on.show_result) {
         <b>
           "The {game.meeting.puzzle.underdog.title} have the biggest crowd, and the vote is over!"
         </b>
+      } else if game.picked is some(guest) {
+        <b>"Who will host the {guest.title}?"</b>
+        " Pick a bigger corner, or cancel for free."
       } else if game.hint is some(hint) {
         <b>"Psst."</b>
         " {hint.advice}"

@@ -39,6 +39,14 @@ h3 { grid-area: name; margin: 0; font-size: 0.9rem; line-height: 1.2; }
 .control { grid-area: button; padding-inline: 10px; font-weight: 600; }
 .locked { gap: 4px; padding-inline: 4px; border-color: transparent; background: none; box-shadow: none; opacity: 1; font-size: 0.85rem; }
 
+/* The two buttons have a fixed size, so that nothing shifts as their words change. */
+.merging { grid-template: "portrait name button" 1.7rem "portrait tally merger" 1.7rem / auto minmax(0, 1fr) 4.9rem; row-gap: 3px; }
+.merging .control { height: 100%; min-height: 0; padding: 0; }
+.merger { grid-area: merger; }
+.offered[aria-disabled="false"]:not(:global(.hinted)) { border-color: var(--wall); background: var(--wall); color: white; }
+.partner { gap: 3px; border-color: transparent; background: none; box-shadow: none; opacity: 1; font-size: 0.72rem; line-height: 1.05; text-align: start; white-space: normal; }
+.companion { flex: none; width: 24px; height: 24px; }
+
 .shut { background: #39426b; box-shadow: none; color: #d5dbf2; }
 .shut h3 { color: inherit; }
 .shut .portrait { filter: grayscale(0.8); opacity: 0.7; }
@@ -71,4 +79,7 @@ h3 { grid-area: name; margin: 0; font-size: 0.9rem; line-height: 1.2; }
   .tally { gap: 3px; }
   .tally small { font-size: clamp(0.68rem, 2cqi, 0.8rem); }
   .control { margin-top: 2px; padding-inline: 0; }
+
+  .merging { grid-template: "portrait name" auto "portrait tally" auto "button button" 2.2rem "merger merger" 2.2rem / auto minmax(0, 1fr); row-gap: 0; }
+  .merging .control { height: 2rem; }
 }

@@ -1,5 +1,4 @@
-// The banners on the walls. Each has a corner's head count, and the button that closes or reopens
-// it.
+// The banners on the walls. Each has a corner's head count, and the buttons that rule on it.
 import icons { Icon }
 
 import ../game { Control, game }
@@ -38,11 +37,13 @@ view Bunting() {
 
 view Banner(game: game, mascot: Mascot, column: Int) {
   live is_open = game.gym.open.has(mascot)
+  live allows_merging = game.meeting.puzzle.allows_merging
 
   <section
     class="banner team-{mascot.name}"
     class.shut={not @is_open}
-    class.doomed={game.doomed == mascot}
+    class.doomed={game.doomed == (game.gym.host_of(mascot) else mascot)}
+    class.merging={@allows_merging}
     style.grid-column="{column + 1}"
     aria-label={mascot.title}
   >
@@ -59,13 +60,22 @@ view Banner(game: game, mascot: Mascot, column: Int) {
       </p>
     }
     <CornerButton game={game} mascot={mascot} is_open={@is_open}/>
+    if @allows_merging { <MergeButton game={game} mascot={mascot}/> }
   </section>
 }
 
 // It's still a button while it's locked, so that the keyboard can reach its tooltip.
 view CornerButton(game: game, mascot: Mascot, is_open: Bool) {
   live is_locked = is_open and game.meeting.puzzle.principals_pick == mascot
-  live label = if @is_locked { "Locked" } else if is_open { "Close" } else { "Reopen" }
+  live label = if @is_locked {
+    "Locked"
+  } else if game.gym.is_guest(mascot) {
+    "Split"
+  } else if is_open {
+    "Close"
+  } else {
+    "Reopen"
+  }
 
   <RulingButton
     game={game}
@@ -78,4 +88,35 @@ view CornerButton(game: game, mascot: Mascot, is_open: Bool) {
     if @is_locked { <Icon name={icons.lock}/> }
     {@label}
   </RulingButton>
+}
+
+// In a pair it names the other mascot. It's still a button then, so that it keeps the focus.
+view MergeButton(game: game, mascot: Mascot) {
+  live partner = game.gym.host_of(mascot) else game.gym.guest_of(mascot)
+  live words = merge_words(mascot, @partner, game.picked)
+
+  <RulingButton
+    game={game}
+    control={Control.merger(mascot)}
+    class="control merger"
+    class.partner={@partner is not none}
+    class.offered={game.picked is not none and game.picked != mascot}
+    aria-label={@words.1}
+  >
+    if @partner is some(other) { <Portrait mascot={other} class="companion"/> }
+    {@words.0}
+  </RulingButton>
+}
+
+// What the button shows, and what a screen reader says for it.
+fn merge_words(mascot: Mascot, partner: Mascot?, picked: Mascot?) -> (Text, Text) {
+  if partner is some(other) {
+    return ("with {other.title}", "{mascot.title} with {other.title}")
+  }
+
+  match picked {
+    none => ("Merge", "Merge {mascot.title}")
+    some(guest) if guest == mascot => ("Cancel", "Cancel merging {mascot.title}")
+    some(guest) => ("Host", "{mascot.title} host {guest.title}")
+  }
 }

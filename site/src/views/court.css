@@ -35,6 +35,8 @@
   stroke-dasharray: 10 10;
 }
 
+.mat.away > circle { fill-opacity: 0; stroke-dasharray: 10 10; }
+
 .cone { stroke: var(--ink); stroke-width: 1.5; stroke-linejoin: round; }
 .bleachers { fill: #39426b; }
 .bench { fill: #8f9abf; }

@@ -37,14 +37,15 @@ view Markings(plan: FloorPlan, minimum: Int) {
   </g>
 }
 
-// The patch of floor where a mascot's crowd gathers. A cone stands on it while it's shut.
+// The patch of floor where a mascot's crowd gathers. A cone stands on it while it's shut, and
+// it's only outlined while the mascot is a guest elsewhere.
 view Mat(plan: FloorPlan, mascot: Mascot, gym: Gym) {
   live is_open = gym.open.has(mascot)
   live berth = plan.berth(mascot)
   live anchor = plan.anchor(:corner(mascot))
   live cone = @anchor.toward(plan.center(), if @berth.column == 1 { 0.26 } else { 0.17 })
 
-  <g class="mat team-{mascot.name}" class.shut={not @is_open}>
+  <g class="mat team-{mascot.name}" class.shut={not @is_open} class.away={gym.is_guest(mascot)}>
     <circle cx={@anchor.x} cy={@anchor.y} r={mat_radius(gym.crowd(mascot), @berth)}/>
     if not @is_open {
       <g class="cone" transform="translate({@cone.svg()})">

@@ -29,7 +29,7 @@ pub view Play(puzzle: Puzzle, on.win: Int, children: view()) {
   }
 
   <title>"Elect the {puzzle.underdog.title} · Corners of the Gym"</title>
-  <main>
+  <main on.keydown.escape={@session.back_out()}>
     <Brief puzzle={puzzle} rulings_made={@session.meeting.rulings_made()}/>
     <div class="stage">
       <div class="walls">

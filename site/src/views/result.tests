@@ -1,7 +1,7 @@
 import test_tabs { BrowserTab, css, wait }
 
 import ../playing {
-  announcement, button_for, numbers_in, open_puzzle, rule, tallies, wait_for_count,
+  announcement, numbers_in, open_puzzle, play, rule, tallies, wait_for_count,
 }
 import ../puzzles/agenda { solutions }
 
@@ -148,7 +148,7 @@ test "on a phone the chart opens with the winning count in view, and scrolls bac
   set_time_limit(120s)
   tab = open_puzzle(10)
   tab.resize(390, 740)
-  for ruling in solutions[9] { rule(tab, button_for(ruling)) }
+  play(tab, solutions[9])
   for _ in 0..2 {
     expect is_in_view(tab, ".lane.team-toasters .heads:last-of-type")
     expect tab.texts(css(".lane.team-toasters .heads:last-of-type")) == ["30"]

@@ -4,9 +4,9 @@ import ../game { Control, game }
 // It's never truly disabled, so that it keeps the keyboard's focus through a count.
 pub view RulingButton(game: game, control: Control, children: view(), ...button) {
   <button
-    class.hinted={game.hint?.ruling == game.ruling_of(control)}
+    class.hinted={game.is_hinted(control)}
     aria-disabled={not game.allows(control)}
-    on.click={game.rule(control)}
+    on.click={game.press(control)}
     on.pointerenter={game.consider(control)}
     on.pointerleave={game.consider(none)}
     on.focus={game.consider(control)}
