@@ -7,7 +7,6 @@ import ../game { game }
 import ../minutes { place_title }
 import ../rules/gym { Gym }
 import ../rules/puzzle { Puzzle }
-import ../rules/roll { Place }
 import ./ranking { Ranking }
 
 // Sorting by `place` brings together the cliques that share a corner.
@@ -15,8 +14,8 @@ data Row { number: Int, name: Text, votes: Int, place: Text }
 Row is fields.Fields
 
 // A clique always stands together, so its first student speaks for it.
-fn clique_place(puzzle: Puzzle, gym: Gym, number: Int) -> Place {
-  gym.places[puzzle.cliques[..number].sum(clique => clique.headcount())]
+fn first_student(puzzle: Puzzle, number: Int) -> Int {
+  puzzle.cliques[..number].sum(clique => clique.headcount())
 }
 
 fn rows_of(puzzle: Puzzle, gym: Gym) -> List<Row> {
@@ -24,7 +23,7 @@ fn rows_of(puzzle: Puzzle, gym: Gym) -> List<Row> {
     number,
     name: puzzle.cliques[number].name,
     votes: puzzle.cliques[number].headcount(),
-    place: place_title(clique_place(puzzle, gym, number)),
+    place: place_title(gym.places[first_student(puzzle, number)]),
   })
 }
 
@@ -73,7 +72,7 @@ view Cell(game: game, row: Row, field: Str) {
       <Ranking
         ranking={@clique.ranking}
         gym={game.gym}
-        place={clique_place(game.meeting.puzzle, game.gym, row.number)}
+        pick={game.gym.picks[first_student(game.meeting.puzzle, row.number)]}
       />
     }
   }

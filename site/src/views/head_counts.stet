@@ -9,7 +9,9 @@ pub view HeadCounts(game: game) {
       <li class="team-{mascot.name}" class.shut={not game.gym.open.has(mascot)}>
         <Portrait mascot={mascot} class="portrait"/>
         <span>{mascot.title}</span>
-        if why_uncounted(game.counts, mascot) is some(reason) {
+        if game.gym.host_of(mascot) is some(host) {
+          <small>"with {host.title}"</small>
+        } else if why_uncounted(game.counts, mascot) is some(reason) {
           <small>{reason}</small>
         } else {
           <b>"{game.gym.crowd(mascot)}"</b>

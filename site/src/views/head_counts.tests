@@ -1,6 +1,6 @@
 import test_tabs { BrowserTab, css, wait }
 
-import ../playing { open_puzzle, rule }
+import ../playing { merge, open_puzzle, rule }
 
 with test_tabs
 
@@ -16,6 +16,13 @@ test "a phone has every head count above the lists, and they keep pace with the 
   expect head_counts(tab) == "Dragons 15, Pigeons 4, Sharks 12, Tigers 3, Wolves Closed"
   wait(2s)
   expect head_counts(tab) == "Dragons 15, Pigeons 7, Sharks 12, Tigers Dissolved, Wolves Closed"
+}
+
+test "a guest has its host's name in place of a head count" {
+  tab = open_puzzle(11)
+  tab.resize(390, 740)
+  merge(tab, :tigers, :newts)
+  expect head_counts(tab) == "Bears 12, Newts 11, Sharks 8, Tigers with Newts, Wolves 7"
 }
 
 test "the head counts are on the screen with the last list, even on a phone that's on its side" {

@@ -1,6 +1,6 @@
 import test_tabs { BrowserTab, css, role }
 
-import ../playing { open_puzzle, rule, wait_for_count }
+import ../playing { merge, open_puzzle, rule, wait_for_count }
 
 with test_tabs
 
@@ -21,6 +21,25 @@ test "a ranked list shows what's shut, and where its clique is" {
   expect ranking_in(tab, 1) == ["Bears (shut)", "Wolves (here)", "Dragons"]
   expect ranking_in(tab, 2) == ["Bears (shut)", "Bleachers (here)"]
   expect ranking_in(tab, 3) == ["Dragons (here)", "Sloths", "Wolves"]
+}
+
+test "a guest stays on every list, which says whose corner it leads to" {
+  tab = open_puzzle(11)
+  merge(tab, :wolves, :bears)
+  expect ranking_in(tab, 2) == ["Newts (here)", "Wolves (with the Bears)"]
+  expect ranking_in(tab, 5) == ["Wolves (here, with the Bears)", "Bears"]
+  expect tab.count(css(".ranking .host.team-bears")) == 2
+  rule(tab, "Split Wolves")
+  expect ranking_in(tab, 5) == ["Wolves (here)", "Bears"] and tab.count(css(".ranking .host")) == 0
+}
+
+test "the roll has a guest's people, and their follower, in the host's corner" {
+  tab = open_puzzle(11)
+  merge(tab, :tigers, :newts)
+  tab.click(role(:tab, "Students"))
+  rows = tab.texts(css("tbody tr"))
+  expect rows[27] == "Bao Cheer squad Tigers (here, with the Newts) Bears Newts"
+  expect rows[30] == "Esme with Bao Wolves Newts"
 }
 
 test "pointing at a clique picks out its students, and the other way round" {

@@ -19,6 +19,19 @@ li {
 .shut { background: #eee9df; }
 .shut .portrait { opacity: 0.55; }
 
+.host {
+  position: absolute;
+  right: -6px;
+  bottom: -4px;
+  z-index: 1;
+  width: 18px;
+  height: 18px;
+  padding: 1px;
+  border-radius: 50%;
+  background: white;
+  box-shadow: 0 0 0 1.5px var(--team);
+}
+
 .shut::after {
   content: "";
   position: absolute;

@@ -56,6 +56,6 @@ view OwnList(gym: Gym, position: Int) {
   <Ranking
     ranking={@student.ranking}
     gym={gym}
-    place={if @student.friend is none { some(gym.places[position]) } else { none }}
+    pick={if @student.friend is none { some(gym.picks[position]) } else { none }}
   />
 }
