@@ -101,6 +101,7 @@ test "reading the rules leaves the meeting as it was" {
   rule(tab, "Close Bears")
   tab.click("How to play")
   expect tab.has_text(css("dialog"), "smallest first")
+  expect tab.has_text(css("dialog"), "Press Merge") and tab.has_text(css("dialog"), "Split is")
   tab.press("escape")
   expect tab.count(css("dialog")) == 0 and tallies(tab) == "Closed 12 4 12 0"
 }

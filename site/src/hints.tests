@@ -1,6 +1,6 @@
 import test_tabs { css }
 
-import ./playing { announcement, open_puzzle, rule, take_hint, wait_for_count }
+import ./playing { announcement, merge, open_puzzle, rule, take_hint, wait_for_count }
 import ./puzzles/agenda { puzzles }
 import ./rules/helpers { small_puzzle }
 import ./rules/puzzle { Clique }
@@ -25,6 +25,27 @@ test "a hint says how far there is to go, and whether three stars are out of rea
   tab.click("Hint")
   expect announcement(tab)
     == "Psst. You could reopen the Potatoes. That wins. For three stars, you’ll have to undo first."
+}
+
+test "a hint to merge points at the guest, and then at the host" {
+  tab = open_puzzle(11)
+  tab.click("Hint")
+  expect announcement(tab)
+    == "Psst. You could merge the Tigers into the Newts. You’d need 1 more after that."
+  expect tab.name_of(css(".hinted")) == "Merge Tigers"
+  tab.click("Merge Wolves")
+  expect tab.count(css(".hinted")) == 0
+  tab.press("escape")
+  tab.click("Merge Tigers")
+  expect tab.name_of(css(".hinted")) == "Newts host Tigers"
+}
+
+test "a hint may be to split" {
+  tab = open_puzzle(11)
+  merge(tab, :newts, :bears)
+  tab.click("Hint")
+  expect announcement(tab).starts_with("Psst. You could split the Newts. You’d need 2 more")
+  expect tab.name_of(css(".hinted")) == "Split Newts"
 }
 
 test "a hint goes as soon as the gym changes, and none is given during a count" {

@@ -22,13 +22,17 @@ fn minute_of(before: Gym, count: Count) -> Minute {
     :ruled(ruling) => Minute {
       event: "You {ruling_words(ruling)}.",
       effect: match ruling {
-        :close(_) | :merge(_) => departures(moves)
+        :close(mascot) => guests_too(before, mascot, "close") + departures(moves)
+        :merge(_) => departures(moves)
         :reopen(_) | :split(_) => arrivals(moves)
         :set_minimum(_) => shortfall(count.gym)
       },
       is_ruling: true,
     }
-    :dissolved(mascot) => Minute { event: dissolving(before, mascot), effect: departures(moves) }
+    :dissolved(mascot) => Minute {
+      event: dissolving(before, mascot),
+      effect: guests_too(before, mascot, "dissolve") + departures(moves),
+    }
   }
 }
 
@@ -61,13 +65,18 @@ fn place_words(place: Place) -> Text {
 
 fn dissolving(gym: Gym, mascot: Mascot) -> Text {
   crowd = gym.crowd(mascot)
-  is_tied = gym.open.count(other => gym.crowd(other) == crowd) > 1
+  is_tied = gym.corners().count(other => gym.crowd(other) == crowd) > 1
   tie_break = if is_tied { " Ties go in alphabetical order." } else { "" }
   "The {mascot.title} dissolve, with {crowd} of the {gym.minimum} they need.{tie_break}"
 }
 
+fn guests_too(gym: Gym, host: Mascot, verb: Str) -> Text {
+  guest = gym.guest_of(host) else return ""
+  "Their guests, the {guest.title}, {verb} too. "
+}
+
 fn shortfall(gym: Gym) -> Text {
-  short = gym.open.count(mascot => gym.crowd(mascot) < gym.minimum)
+  short = gym.corners().count(mascot => gym.crowd(mascot) < gym.minimum)
   if short == 0 { return "No open corner is short." }
 
   "That leaves {short.with_noun("corner", "corners")} short."

@@ -1,8 +1,10 @@
-import test_tabs { wait }
+import test_tabs { css, role, wait }
 
-import ./playing { announcement, open_puzzle, rule, tallies }
+import ./playing { announcement, merge, open_puzzle, rule, tallies }
 import ./rules/helpers { small_puzzle }
 import ./rules/meeting { Meeting }
+import ./rules/pairs { Pair }
+import ./rules/puzzle { Puzzle }
 
 with test_tabs
 
@@ -59,4 +61,46 @@ test "the minutes say when a corner draws nobody, and when its going moves nobod
     "You reopen the Wolves. Nobody comes.",
     "The Wolves dissolve, with 0 of the 2 they need. Nobody moves.",
   ]
+}
+
+test "the announcer covers a merge, a split and the closing of a pair" {
+  tab = open_puzzle(11)
+  merge(tab, :tigers, :newts)
+  expect announcement(tab) == "You merge the Tigers into the Newts. Off they go: 4 to the Newts."
+  rule(tab, "Set the minimum to 5")
+  expect announcement(tab) == "You set the minimum to 5. No open corner is short."
+  tab.click("Split Tigers")
+  expect announcement(tab) == "You split the Tigers. Here they come: 4 from the Newts."
+  tab.click("Undo")
+  rule(tab, "Close Newts")
+  expect announcement(tab)
+    == "You close the Newts. Their guests, the Tigers, close too."
+      + " Off they go: 7 to the Wolves and 4 to the Bears."
+}
+
+test "the minutes treat a pair as one corner" {
+  tab = open_puzzle(11)
+  merge(tab, :tigers, :newts)
+  merge(tab, :wolves, :sharks)
+  rule(tab, "Set the minimum to 12")
+  tab.click(role(:tab, "Minutes"))
+  expect tab.texts(css(".minutes li"))[2..] == [
+    "You merge the Wolves into the Sharks. Off they go: 7 to the Sharks.",
+    "You set the minimum to 12. That leaves 1 corner short.",
+    "The Newts dissolve, with 11 of the 12 they need. Their guests, the Tigers, dissolve too."
+      + " Off they go: 7 to the Sharks and 4 to the Bears.",
+  ]
+}
+
+test "an empty corner isn't said to tie with a guest" {
+  var meeting = Meeting(Puzzle {
+    ..small_puzzle(),
+    rivals: [:bears, :sharks, :tigers, :wolves],
+    allows_merging: true,
+  })
+
+  meeting.rule(:merge(Pair { guest: :sharks, host: :bears }))
+  meeting.rule(:reopen(:wolves))
+  expect minutes_of(meeting.counts()).last()?.event
+    == "The Wolves dissolve, with 0 of the 2 they need."
 }

@@ -39,6 +39,7 @@ text { fill: var(--ink); font-size: 12px; text-anchor: middle; }
 }
 
 .lane { pointer-events: none; }
+.away text { fill: #6f6252; font-size: 11px; }
 .stop { fill: var(--ink); }
 
 .heads {

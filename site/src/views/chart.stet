@@ -113,12 +113,18 @@ view Threads(meeting: Meeting, flow: Flow, step: F64, followed: Int?) {
   </g>
 }
 
-// A bar for the lane's crowd at each count, with its head count above it.
+// A bar for the lane's crowd at each count, with its head count above it. While its mascot is a
+// guest, the lane has the host's picture instead.
 view Stops(lane: Lane, counts: [Count], step: F64, thread_width: F64) {
   for i, count in counts key i {
     heads = count.gym.heads(lane.place)
     height = F64(heads) * thread_width
-    if heads > 0 {
+    if lane.place is :corner(mascot) and count.gym.host_of(mascot) is some(host) {
+      <g class="away" transform="translate({F64(i) * step})">
+        <text y="-11">"with"</text>
+        <image href="/mascots/{host.name}.svg" x="-9" y="-9" width="18" height="18"/>
+      </g>
+    } else if heads > 0 {
       <rect
         class="stop"
         x={F64(i) * step - 3.0}

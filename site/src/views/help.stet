@@ -40,6 +40,15 @@ view Rules() {
       "Those under the minimum go one at a time, smallest first, with a recount after each. In a "
       "tie, the first in the alphabet goes. They stay shut until you reopen them."
     </Rule>
+    <Rule icon={icons.merge} title="From puzzle 11 on, corners can merge.">
+      "Press Merge on a guest, and then Host on a bigger corner. Whoever chooses the guest now "
+      "stands with the host and counts for it, so a guest can’t win. Nobody can be in two pairs, "
+      "and the principal’s pick can’t be a guest."
+    </Rule>
+    <Rule icon={icons.split} title="A pair is one corner until you split it.">
+      "It goes by the host’s name, and they close or dissolve together. Split is a ruling that "
+      "gives the guest its own corner back, where it has to meet the minimum."
+    </Rule>
     <Rule icon={icons.crown} title="The vote ends when the underdog leads.">
       "That’s judged once nothing is left to dissolve, and a tie isn’t enough."
     </Rule>

@@ -1,7 +1,7 @@
 import test_tabs { BrowserTab, css, wait }
 
 import ../playing {
-  announcement, numbers_in, open_puzzle, play, rule, tallies, wait_for_count,
+  announcement, merge, numbers_in, open_puzzle, play, rule, tallies, wait_for_count,
 }
 import ../puzzles/agenda { solutions }
 
@@ -46,6 +46,27 @@ test "the chart has every count, with the crowd in each lane" {
   expect tab.count(css(".threads path")) == 44
   expect tab.texts(css(".names p")).join(" ")
     == "Bears Dragons Pickles Sharks Tigers Wolves Bleachers"
+}
+
+test "the chart has a guest's people going to its host, at the merge and afterward" {
+  tab = open_puzzle(11)
+  merge(tab, :tigers, :newts)
+  rule(tab, "Close Sharks")
+  expect tab.texts(css(".heading text")).join(" ") == "Merge Tigers Close Sharks"
+  expect lane(tab, "newts") == "7 11 19" and lane(tab, "bears") == "12 12 12"
+  expect lane(tab, "tigers") == "4" and lane(tab, "sharks") == "8 8"
+  expect tab.count(css(".away image")) == 2
+  expect tab.count(css(".lane.team-tigers image[href*=newts]")) == 2
+}
+
+test "the chart has a split, which brings a guest's people back to their lane" {
+  tab = open_puzzle(11)
+  merge(tab, :tigers, :wolves)
+  rule(tab, "Split Tigers")
+  merge(tab, :tigers, :newts)
+  rule(tab, "Close Sharks")
+  expect tab.texts(css(".heading text"))[..4].join(" ") == "Merge Tigers Split Tigers"
+  expect lane(tab, "tigers") == "4 4" and lane(tab, "wolves") == "7 11 7 7 7"
 }
 
 test "a thread changes lanes when its student moves" {
