@@ -1,6 +1,6 @@
 import test_tabs { css, open_blank_tab, open_tab }
 
-import ./playing { drawn_crowds, open_puzzle, rule, tallies, wait_for_count }
+import ./playing { drawn_crowds, merge, open_puzzle, rule, tallies, wait_for_count }
 
 with test_tabs
 
@@ -135,6 +135,17 @@ test "the page fits a phone, a tablet and a laptop, from the opening to the char
   expect not tab.overflows_horizontally(css("html"))
   rule(tab, "Set the minimum to 9")
   expect not tab.overflows_horizontally(css("dialog"))
+}
+
+test "the links to all fourteen puzzles fit, and so do banners with pairs on them" {
+  set_time_limit(120s)
+  tab = open_puzzle(12)
+  merge(tab, :jellyfish, :dragons)
+  for width in [340, 601, 800, 1001, 1101, 1241] {
+    tab.resize(width, 800)
+    expect tab.count(css("nav a")) == 14 and not tab.overflows_horizontally(css("html"))
+    expect not tab.overflows_horizontally(css(".banner.team-dragons"))
+  }
 }
 
 test "the students find their places again when the window changes shape" {

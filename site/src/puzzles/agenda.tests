@@ -18,8 +18,16 @@ pub const solutions: List<List<Ruling>> = [
   [:set_minimum(12), :close(:tigers), :reopen(:axolotls)],
   [:set_minimum(12), :reopen(:bears), :close(:dragons), :reopen(:blobfish)],
   [:close(:bears), :set_minimum(12), :reopen(:dragons), :close(:wolves), :reopen(:toasters)],
-  [:merge(Pair { guest: :tigers, host: :newts }), :close(:sharks)],
+  [merge(:tigers, :newts), :close(:sharks)],
+  [merge(:sharks, :jellyfish), merge(:wolves, :tigers), :set_minimum(10)],
+  [merge(:crabs, :tigers), :set_minimum(11), :split(:crabs), :close(:dragons)],
+  [
+    merge(:socks, :bears), merge(:wolves, :dragons), :set_minimum(12), :split(:socks),
+    merge(:tigers, :socks),
+  ],
 ]
+
+fn merge(guest: Mascot, host: Mascot) -> Ruling { :merge(Pair { guest, host }) }
 
 test "each puzzle can be won in par, and no faster" {
   index = each(0..puzzles.size)
@@ -54,6 +62,18 @@ test "the model agrees with each par, and with each known solution" {
   index = each(0..puzzles.size)
   expect best_plans(puzzles[index]).has(solutions[index])
   expect solutions[index].size == puzzles[index].par
+}
+
+test "just the last four puzzles allow merging, and their pars are 2, 3, 4 and 5" {
+  expect puzzles.map(puzzle => puzzle.allows_merging) == List.filled_by(14, i => i >= 10)
+  expect puzzles[10..].map(puzzle => puzzle.par) == [2, 3, 4, 5]
+}
+
+test "where merging is allowed, every best plan merges, and none reopens the underdog" {
+  puzzle = puzzles[each(10..puzzles.size)]
+  expect every_best_plan(puzzle, plan => {
+    plan.any(ruling => ruling is :merge(_)) and not plan.has(:reopen(puzzle.underdog))
+  })
 }
 
 // The rest check what the stories say. Each finds its puzzle by the words that it checks, so a
@@ -146,4 +166,34 @@ test "the Toasters' story: the Sharks are locked, and just one plan wins in five
   puzzle = puzzle_that_says("there’s just one way to do this in five")
   expect puzzle.principals_pick == :sharks and puzzle.story.contains("guard over the Sharks")
   expect best_plans(puzzle).map(plan => plan.size) == [5]
+}
+
+test "the Newts' story: every best plan has them take in a guest" {
+  puzzle = puzzle_that_says("Who should the Newts take in?")
+  expect best_plans(puzzle) == [[merge(:tigers, :newts), :close(:sharks)]]
+}
+
+test "the Jellyfish's story: every best plan merges two rivals" {
+  expect every_best_plan(
+    puzzle_that_says("Some rivals do less harm propping each other up"),
+    plan => {
+      plan.any(ruling => ruling is :merge(pair) and not pair.has(:jellyfish))
+    },
+  )
+}
+
+test "the Crabs' story: in every best plan they're guests while the minimum rises, and then split" {
+  expect every_best_plan(
+    puzzle_that_says("wait out a high tide in somebody else’s corner"),
+    plan => {
+      plan is [:merge(pair), :set_minimum(_), :split(:crabs), _] and pair.guest == :crabs
+    },
+  )
+}
+
+test "the Socks' story: in every best plan they're both a guest and a host" {
+  expect every_best_plan(puzzle_that_says("they’ll have been both a guest and a host"), plan => {
+    plan.any(ruling => ruling is :merge(pair) and pair.guest == :socks)
+      and plan.any(ruling => ruling is :merge(pair) and pair.host == :socks)
+  })
 }

@@ -4,8 +4,10 @@ pub table Mascot | title: Str {
   axolotls       | "Axolotls"
   bears          | "Bears"
   blobfish       | "Blobfish"
+  crabs          | "Crabs"
   dragons        | "Dragons"
   geese          | "Geese"
+  jellyfish      | "Jellyfish"
   moths          | "Moths"
   newts          | "Newts"
   pickles        | "Pickles"
@@ -14,6 +16,7 @@ pub table Mascot | title: Str {
   sharks         | "Sharks"
   sloths         | "Sloths"
   snails         | "Snails"
+  socks          | "Socks"
   tigers         | "Tigers"
   toasters       | "Toasters"
   wolves         | "Wolves"

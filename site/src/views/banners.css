@@ -34,7 +34,7 @@ h3 { grid-area: name; margin: 0; font-size: 0.9rem; line-height: 1.2; }
 
 .tally b { font-size: 1.6rem; font-weight: 800; line-height: 1; }
 .tally small { color: inherit; font-size: 0.8rem; }
-.tally :global(svg) { width: 20px; height: 20px; fill: var(--gold); }
+.tally :global(svg) { flex: 0 1 auto; min-width: 0; width: 20px; height: 20px; fill: var(--gold); }
 
 .control { grid-area: button; padding-inline: 10px; font-weight: 600; }
 .locked { gap: 4px; padding-inline: 4px; border-color: transparent; background: none; box-shadow: none; opacity: 1; font-size: 0.85rem; }
@@ -80,6 +80,10 @@ h3 { grid-area: name; margin: 0; font-size: 0.9rem; line-height: 1.2; }
   .tally small { font-size: clamp(0.68rem, 2cqi, 0.8rem); }
   .control { margin-top: 2px; padding-inline: 0; }
 
-  .merging { grid-template: "portrait name" auto "portrait tally" auto "button button" 2.2rem "merger merger" 2.2rem / auto minmax(0, 1fr); row-gap: 0; }
+  .merging { grid-template: "portrait name name" auto "portrait tally tally" auto "button button merger" 2.2rem / auto minmax(0, 1fr) 50%; row-gap: 0; }
   .merging .control { height: 2rem; }
+}
+
+@container gym (max-width: 560px) {
+  .merging { grid-template: "portrait name" auto "portrait tally" auto "button button" 2.2rem "merger merger" 2.2rem / auto minmax(0, 1fr); }
 }

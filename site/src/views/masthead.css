@@ -22,6 +22,10 @@ nav a:hover { background: #fff3cf; }
 nav a[aria-current] { background: white; box-shadow: inset 0 0 0 2px var(--primary); }
 .portrait { width: 32px; height: 32px; }
 
+@media (max-width: 1240px) {
+  nav a { padding-inline: 1px; }
+}
+
 @media (max-width: 1100px) {
   header { flex-wrap: wrap; }
   nav { order: 1; justify-content: space-between; width: 100%; }
@@ -29,8 +33,8 @@ nav a[aria-current] { background: white; box-shadow: inset 0 0 0 2px var(--prima
 
 @media (max-width: 600px) {
   h1 { padding-left: 4px; font-size: 1.15rem; }
-  nav { gap: 0; }
-  nav a { flex: 1; min-width: 0; padding: 4px 0; font-size: 9px; }
+  nav { display: grid; grid-template-columns: repeat(7, minmax(0, 1fr)); gap: 0; }
+  nav a { padding: 4px 0; font-size: 9px; }
   .portrait { width: 26px; height: 26px; }
 }
 

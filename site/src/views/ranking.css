@@ -22,7 +22,7 @@ li {
 .host {
   position: absolute;
   right: -6px;
-  bottom: -4px;
+  bottom: -2px;
   z-index: 1;
   width: 18px;
   height: 18px;
