@@ -85,7 +85,8 @@ pub helper game(puzzle: Puzzle, on.win: Int) {
   }
 
   // No ruling is taken during a count, since it would apply to a gym that the player hasn't seen.
-  // Nor is any but a merge while a guest is picked, so that missing the host's button costs nothing.
+  // Nor is any but a merge while a guest is picked, so that missing the host's button costs
+  // nothing.
   pub fn allows(control: Control) -> Bool {
     if @is_counting { return false }
 

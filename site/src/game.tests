@@ -139,9 +139,7 @@ fn expect_to_show(tab: BrowserTab, puzzle: Puzzle, history: [Position]) {
   expect tab.texts(css(".banner:not(.shut) h3")) == position.open.map(mascot => copy mascot.title)
   expect tab.texts(css(".tally b")) == crowds
   expect tab.count(css(".partner")) == 2 * position.hosts.size
-  for (guest, host) in position.hosts {
-    expect tab.is_visible("{guest.title} with {host.title}")
-  }
+  for (guest, host) in position.hosts { expect tab.is_visible("{guest.title} with {host.title}") }
 
   expect tab.texts(css(".seated b")) == ["{model.votes(puzzle, position, none)}"]
   expect tab.texts(css(".minimum")) == ["{position.minimum}"]

@@ -33,7 +33,9 @@ pub fn play(tab: BrowserTab, plan: [Ruling]) {
   }
 }
 
-pub fn merge(tab: BrowserTab, guest: Mascot, host: Mascot) { play(tab, [:merge(Pair { guest, host })]) }
+pub fn merge(tab: BrowserTab, guest: Mascot, host: Mascot) {
+  play(tab, [:merge(Pair { guest, host })])
+}
 
 fn button_for(ruling: Ruling) -> Text {
   match ruling {

@@ -93,7 +93,9 @@ const socks = Puzzle {
   minimum: 3,
   par: 5,
   cliques: [
-    Clique("Football team", 4, [:bears, :wolves, :dragons, :sharks], followers: [[:tigers, :sharks]]),
+    Clique("Football team", 4, [:bears, :wolves, :dragons, :sharks], followers: [
+      [:tigers, :sharks],
+    ]),
     Clique("Wrestlers", 3, [:bears, :tigers, :sharks]),
     Clique("Dice club", 4, [:dragons, :sharks, :socks], followers: [
       [:wolves, :bears],

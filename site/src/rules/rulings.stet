@@ -45,8 +45,11 @@ pub spec fn changes_nothing(gym: Gym, ruling: Ruling) -> Bool {
 pub fn is_in_order(puzzle: Puzzle, gym: Gym, ruling: Ruling) -> Bool {
   claim result == not is_out_of_order(puzzle, gym, ruling)
 
-  if gym.is_led_by(puzzle.underdog) { return false }
+  not gym.is_led_by(puzzle.underdog) and is_fair(puzzle, gym, ruling)
+}
 
+// Whether the ruling is in order, given that the vote is still on.
+fn is_fair(puzzle: Puzzle, gym: Gym, ruling: Ruling) -> Bool {
   match ruling {
     :close(mascot) => {
       gym.open.has(mascot) and not gym.is_guest(mascot) and puzzle.principals_pick != mascot
@@ -73,6 +76,8 @@ pub fn choices(puzzle: Puzzle, gym: Gym) -> List<Ruling> {
     every ruling: Ruling { result.has(ruling) or is_out_of_order(puzzle, gym, ruling) }
   }
 
+  if gym.is_led_by(puzzle.underdog) { return [] }
+
   var rulings = List<Ruling>()
   corners = puzzle.corners()
   for done, mascot in corners {
@@ -91,7 +96,7 @@ pub fn choices(puzzle: Puzzle, gym: Gym) -> List<Ruling> {
     if keeps_to_ballot(puzzle, gym) { rulings.has(ruling) or is_out_of_order(puzzle, gym, ruling) }
   }
 
-  rulings.filter(ruling => is_in_order(puzzle, gym, ruling))
+  rulings.filter(ruling => is_fair(puzzle, gym, ruling))
 }
 
 fn merges_among(mascots: [Mascot]) -> List<Ruling> {

@@ -9,23 +9,46 @@ import ./plans {
   a_shortest_plan_sets_par, has_true_par, wins,
 }
 import ./puzzle { Puzzle, keeps_to_ballot }
-import ./rulings { choices, is_elected, is_out_of_order, is_round_of, round_of }
+import ./rulings { choices, is_carried_out, is_elected, is_out_of_order, is_round_of, round_of }
 
 part proofs/solver
 
 data Attempt { gym: Gym, plan: List<Ruling> }
 
-type Key = (List<Mascot>, List<Pair>, Int)
+// These decide everything else about a gym. The lists are sorted, so that alike gyms have one key.
+data Key { open: List<Mascot>, pairs: List<Pair>, minimum: Int }
 
-// The open corners, the pairs and the minimum decide everything else about a gym.
 fn key_of(gym: Gym) -> Key {
   claim is_key_of(result, gym)
 
-  (
-    gym.open.sorted_by(mascot => Int(mascot)),
-    gym.pairs.sorted_by(pair => Int(pair.guest)),
-    gym.minimum,
-  )
+  Key { open: sorted_mascots(gym.open), pairs: sorted_pairs(gym.pairs), minimum: gym.minimum }
+}
+
+fn sorted_mascots(mascots: [Mascot]) -> List<Mascot> { mascots.sorted_by(mascot => Int(mascot)) }
+
+fn sorted_pairs(pairs: [Pair]) -> List<Pair> { pairs.sorted_by(pair => Int(pair.guest)) }
+
+// The key just after a ruling, before any corner dissolves. It takes no counting of students.
+fn Key.after(self, ruling: Ruling) -> Key {
+  claim every before: Gym {
+    every after: Gym {
+      if is_key_of(self, before) and is_carried_out(ruling, before, after) {
+        is_key_of(result, after)
+      }
+    }
+  }
+
+  match ruling {
+    :close(host) => Key {
+      open: @open.filter(guest => guest != host and not @pairs.has(Pair { guest, host })),
+      pairs: @pairs.filter(pair => not pair.has(host)),
+      minimum: @minimum,
+    }
+    :reopen(mascot) => Key { ..self, open: sorted_mascots(@open + [mascot]) }
+    :set_minimum(minimum) => Key { ..self, minimum }
+    :merge(pair) => Key { ..self, pairs: sorted_pairs(@pairs + [pair]) }
+    :split(guest) => Key { ..self, pairs: @pairs.filter(pair => pair.guest != guest) }
+  }
 }
 
 // Returns none if no rulings at all can win from here.
@@ -40,11 +63,15 @@ pub fn shortest_plan(puzzle: Puzzle, start: Gym) -> List<Ruling>? {
 
   var seen = Set.of([key_of(start)])
 
+  // Many rulings begin the same round, which only has to be counted once.
+  var begun = Set<Key>()
+
   // These are in the order that they were found, and those from `next` on have yet to be followed.
   var attempts: List<Attempt> = [Attempt { gym: start, plan: [] }]
   var next = 0
   while next < attempts.size {
     invariant are_sound(puzzle, start, attempts) and are_seen(attempts, seen)
+    invariant are_settled(start, attempts, begun)
     invariant next == attempts.size or are_in_order(attempts, attempts[next].plan.size + 1)
 
     // Every ruling has been tried on each earlier attempt, which is why no shorter plan is missed.
@@ -54,10 +81,14 @@ pub fn shortest_plan(puzzle: Puzzle, start: Gym) -> List<Ruling>? {
     spec depth = attempt.plan.size + 1
     proof no_shorter_plan_wins(puzzle, start, attempts, next)
     rulings = choices(puzzle, attempt.gym)
+    current = key_of(attempt.gym)
     for tried, ruling in rulings {
       invariant are_sound(puzzle, start, attempts) and are_seen(attempts, seen)
-      invariant are_in_order(attempts, depth)
+      invariant are_settled(start, attempts, begun) and are_in_order(attempts, depth)
       invariant every earlier in rulings[..tried] { is_tried(puzzle, attempts, attempt, earlier) }
+
+      beginning = current.after(ruling)
+      if not begun.add(beginning) { continue }
 
       round = round_of(ruling, attempt.gym)
       gym = round.outcome()

@@ -3,9 +3,9 @@
 part of solver
 
 spec fn is_key_of(key: Key, gym: Gym) -> Bool {
-  key.2 == gym.minimum
-    and every mascot: Mascot { key.0.has(mascot) == gym.open.has(mascot) }
-    and every pair: Pair { key.1.has(pair) == gym.pairs.has(pair) }
+  key.minimum == gym.minimum
+    and every mascot: Mascot { key.open.has(mascot) == gym.open.has(mascot) }
+    and every pair: Pair { key.pairs.has(pair) == gym.pairs.has(pair) }
 }
 
 // Each attempt's plan leads to its gym, where the underdog hasn't won.
@@ -23,6 +23,19 @@ spec fn is_sound(puzzle: Puzzle, start: Gym, attempt: Attempt) -> Bool {
 spec fn are_seen(attempts: [Attempt], seen: Set<Key>) -> Bool {
   every key in seen {
     any attempt in attempts { is_key_of(key, attempt.gym) }
+  }
+}
+
+// A round that begins with one of these keys ends where some attempt has been.
+spec fn are_settled(start: Gym, attempts: [Attempt], begun: Set<Key>) -> Bool {
+  every key in begun { is_settled_among(start, attempts, key) }
+}
+
+spec fn is_settled_among(start: Gym, attempts: [Attempt], key: Key) -> Bool {
+  every round: Round {
+    if is_key_of(key, round.counts[0].gym) and identical(round.counts[0].gym.roll, start.roll) {
+      any attempt in attempts { is_alike(attempt.gym, round.outcome()) }
+    }
   }
 }
 
