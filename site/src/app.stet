@@ -17,22 +17,38 @@ view Frame(children: view()) {
   </div>
 }
 
+// What an address asks for.
+type Venue = agenda(Int) | school(Int) | merger(Int)
+
+fn venue_of(school: Text?, merger: Text?, puzzle: Text?, where_left_off: Int) -> Venue? {
+  if school is some(text) { return :school(try text.to_int()) }
+  if merger is some(text) { return :merger(try text.to_int()) }
+
+  number = if puzzle is some(text) { try text.to_int() } else { where_left_off }
+  if 1 <= number <= puzzles.size { :agenda(number) } else { none }
+}
+
 view Page() at "/" in Frame {
   // This is read once, so that winning a puzzle doesn't whisk it away.
   var where_left_off = progress.first_unwon()
 
   // These aren't parameters, since one that's empty or unreadable would pass for one that's absent.
-  live school = router.query("school")
-  live puzzle = router.query("puzzle")
-  live number = if @puzzle is some(text) { text.to_int() } else { some(@where_left_off) }
+  live venue = venue_of(
+    router.query("school"),
+    router.query("merger"),
+    router.query("puzzle"),
+    @where_left_off,
+  )
+  live current = if @venue is some(:agenda(number)) { some(number) } else { none }
+  live allows_merging =
+    @venue is some(:merger(_)) or (@current is some(number) and puzzles[number - 1].allows_merging)
 
-  <Masthead current={if @school is none { @number } else { none }}/>
-  if @school?.to_int() is some(seed) {
-    <School number={seed} key={seed}/>
-  } else if @school is none and @number is some(number) and 1 <= number <= puzzles.size {
-    <AgendaItem number={number} key={number}/>
-  } else {
-    <Missing/>
+  <Masthead current={@current} allows_merging={@allows_merging}/>
+  match @venue {
+    some(:agenda(number)) => <AgendaItem number={number} key={number}/>
+    some(:school(number)) => <School number={number} allows_merging={false} key={number}/>
+    some(:merger(number)) => <School number={number} allows_merging={true} key={number}/>
+    none => <Missing/>
   }
 }
 
@@ -43,16 +59,16 @@ view AgendaItem(number: Int) {
     if number < puzzles.size {
       <a class="button primary" href="/?puzzle={number + 1}">"Next puzzle"</a>
     } else {
-      <VisitButton class="primary"/>
+      <VisitButton allows_merging={@puzzle.allows_merging} class="primary"/>
     }
   </Play>
 }
 
 // Wins at other schools aren't saved, since there's no end to them.
-view School(number: Int) {
-  live puzzle = schools.school(number)
+view School(number: Int, allows_merging: Bool) {
+  live puzzle = if allows_merging { schools.merger(number) } else { schools.school(number) }
 
-  <Play puzzle={@puzzle}><VisitButton class="primary"/></Play>
+  <Play puzzle={@puzzle}><VisitButton allows_merging={allows_merging} class="primary"/></Play>
 }
 
 view AnyOtherAddress() at else in Frame { <Missing/> }

@@ -1,6 +1,7 @@
 import test_tabs { css, open_blank_tab, open_tab }
 
-import ./playing { drawn_crowds, merge, open_puzzle, rule, tallies, wait_for_count }
+import ./playing { drawn_crowds, merge, open_puzzle, play, rule, take_hint, tallies, wait_for_count }
+import ./puzzles/agenda { solutions }
 
 with test_tabs
 
@@ -19,13 +20,17 @@ test "an address with no puzzle says so, and leads to one" {
 }
 
 test "a school's link that has picked up a full stop doesn't open some other puzzle" {
-  tab = open_tab("/?school=7.")
+  tab = open_tab(each("/?school=7.", "/?merger=7."))
   expect tab.is_visible("This gym is empty") and tab.count(css(".banner")) == 0
 }
 
 test "an address shows the puzzle that it names, or says that there's none" {
   set_time_limit(120s)
-  (name, title) = each(("puzzle", "Toward the light"), ("school", "Elm Falls High"))
+  (name, title) = each(
+    ("puzzle", "Toward the light"),
+    ("school", "Elm Falls High"),
+    ("merger", "Maple Falls High"),
+  )
   value = each("7", "007", "", "7)", "7%20", "%207", "7.5", "-", "seven", "77777777777777777777")
   tab = open_tab("/?{name}={value}{each("", "&from=chat")}")
   is_seven = value == "7" or value == "007"
@@ -85,15 +90,50 @@ test "a link that was sent to a friend shows the school that it always has" {
 
 test "a win at another school earns no stars in the numbered puzzles" {
   tab = open_puzzle(1)
-  tab.visit("/?school=7")
+  kind = each("school", "merger")
+  tab.visit("/?{kind}=7")
   wait_for_count()
-  while tab.count(css("dialog")) == 0 {
-    tab.click("Hint")
-    tab.click(css(".hinted"))
-    wait_for_count()
-  }
+  while tab.count(css("dialog")) == 0 { take_hint(tab) }
 
   expect tab.count(css("dialog .earned")) == 3 and tab.count(css("nav .earned")) == 0
+  tab.click(css("dialog button", text: "Another school"))
+  expect tab.address().starts_with("/?{kind}=") and tab.is_visible("0 made")
+}
+
+test "another school allows merging just if the puzzle before it did" {
+  set_time_limit(120s)
+  (address, kind) = each(
+    ("/?puzzle=10", "school"),
+    ("/?school=7", "school"),
+    ("/?school=7&merger=7", "school"),
+    ("/?puzzle=11", "merger"),
+    ("/?merger=7", "merger"),
+  )
+
+  tab = open_tab(address)
+  is_merger = kind == "merger"
+  expect (tab.count(css(".merger")) > 0) == is_merger
+  tab.click("Another school")
+  expect tab.address().starts_with("/?{kind}=")
+  expect tab.count(css(".merger")) == if is_merger { 6 } else { 0 }
+}
+
+test "the last puzzle leads on to a merger school" {
+  set_time_limit(120s)
+  tab = open_puzzle(14)
+  play(tab, solutions[13])
+  tab.click(css("dialog button", text: "Another school"))
+  expect tab.address().starts_with("/?merger=")
+}
+
+test "a merger school is the same on every visit, and starts over on a reload" {
+  tab = open_puzzle(1)
+  tab.visit("/?merger=7")
+  expect tallies(tab) == "4 11 5 7 16 3 0"
+  merge(tab, :wolves, :axolotls)
+  expect tallies(tab) == "7 11 5 7 16 Guest 0"
+  tab.reload()
+  expect tallies(tab) == "4 11 5 7 16 3 0" and tab.is_visible("0 made")
 }
 
 test "reading the rules leaves the meeting as it was" {
@@ -159,6 +199,6 @@ test "the students find their places again when the window changes shape" {
 
 test "no run of random presses breaks the page" {
   set_time_limit(5m)
-  tab = open_puzzle(each(1, 9))
+  tab = open_puzzle(each(1, 9, 12))
   tab.run_random_steps(80)
 }

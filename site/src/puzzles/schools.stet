@@ -6,15 +6,17 @@ import ../layout/floor_plan { most_students }
 import ../rules/mascots { Mascot }
 import ../rules/plans { has_true_par }
 import ../rules/puzzle { Clique, Puzzle, total_heads }
-import ../rules/solver { opening_plan }
+import ../rules/solver { needs_merging, opening_plan }
 
 const favorites: List<Mascot> = [:bears, :dragons, :sharks, :tigers, :wolves]
 const clique_count = 9
 
-// This is its own list so that the ten puzzles can be reordered, or added to.
+// This is its own list so that the numbered puzzles can be reordered, or added to.
 const underdogs: List<Mascot> = [
   :snails, :pigeons, :sloths, :geese, :potatoes, :pickles, :moths, :axolotls, :blobfish, :toasters,
 ]
+
+const merger_underdogs: List<Mascot> = underdogs + [:newts, :jellyfish, :crabs, :socks]
 
 const clique_names: List<Text> = [
   "Anime club", "Art club", "Chess club", "Cheer squad", "Choir", "Debate team", "Drama club",
@@ -32,24 +34,53 @@ pub fn school(number: Int) -> Puzzle {
 
   var rng = random.new(number)
   loop {
-    puzzle = draw_school(edit rng)
+    puzzle = draw_school(edit rng, underdogs)
     if par_if_worthwhile(puzzle) is some(par) { return Puzzle { ..puzzle, par } }
   }
 }
 
 // A good puzzle has a true underdog, takes a few rulings, and needs more than closing corners.
 fn par_if_worthwhile(puzzle: Puzzle) -> Int? {
-  if puzzle.roll().students.size > most_students { return none }
-
-  gym = puzzle.opening_gym()
-  if favorites.count(rival => gym.crowd(rival) > gym.crowd(puzzle.underdog)) < 3 { return none }
+  if not is_promising(puzzle) { return none }
 
   plan = try opening_plan(puzzle)
   if 2 <= plan.size <= 4 and plan.any(ruling => ruling is not :close(_)) { plan.size } else { none }
 }
 
-fn draw_school(edit rng: Rng) -> Puzzle {
-  underdog = pick(edit rng, underdogs)
+// The same for a school where the chair may merge, and has to if it's to be won in par.
+pub fn merger(number: Int) -> Puzzle {
+  claim has_true_par(result) and 2 <= result.par <= 4 and result.allows_merging
+  claim total_heads(result.cliques) <= most_students
+
+  // The seed is changed, or this would often be `school(number)` over again.
+  var rng = random.new(~number)
+  loop {
+    drawn = draw_school(edit rng, merger_underdogs)
+    if not is_promising(drawn) { continue }
+
+    puzzle = Puzzle {
+      ..drawn,
+      story: "{drawn.story} Here, corners may merge.",
+      allows_merging: true,
+    }
+
+    // Without a limit, a school that can't be won would take too long to rule out.
+    plan = opening_plan(puzzle, limit: 4) else continue
+    rated = Puzzle { ..puzzle, par: plan.size }
+    if 2 <= rated.par <= 4 and needs_merging(rated) { return rated }
+  }
+}
+
+// The school fits the gym, and its underdog starts behind at least three rivals.
+fn is_promising(puzzle: Puzzle) -> Bool {
+  if puzzle.roll().students.size > most_students { return false }
+
+  gym = puzzle.opening_gym()
+  favorites.count(rival => gym.crowd(rival) > gym.crowd(puzzle.underdog)) >= 3
+}
+
+fn draw_school(edit rng: Rng, hopefuls: [Mascot]) -> Puzzle {
+  underdog = pick(edit rng, hopefuls)
   corners = favorites + [underdog]
   principals_pick = if rng.below(2) == 0 { some(pick(edit rng, favorites)) } else { none }
 

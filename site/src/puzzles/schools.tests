@@ -74,3 +74,42 @@ test "200 schools, from number 1 to 999,976, are the ones that they have always 
   expect codec.hex(sha256.sha256(descriptions.join("\n")))
     == "0d87186f3e8fd1e458097ce6b2a7df9de6ae771e18aab1dea6e3d840dce8c057"
 }
+
+test "any merger school has a true underdog, and by the model every best plan merges" (
+  number: Int,
+) {
+  set_time_limit(120s)
+  puzzle = merger(number)
+  shortest = model.all_shortest_plans(puzzle, model.opening(puzzle))
+  expect shortest.first()?.size == puzzle.par and 2 <= puzzle.par <= 4
+  expect shortest.all(plan => plan.any(ruling => ruling is :merge(_)))
+
+  everything_open = model.Position { open: model.ballot(puzzle), minimum: 1 }
+  fans = model.votes(puzzle, everything_open, puzzle.underdog)
+  expect puzzle.rivals.count(rival => model.votes(puzzle, everything_open, rival) > fans) >= 3
+}
+
+// These addresses get sent to friends too, so mend the code if either test fails.
+test "merger school 7 is the one that it has always been" {
+  expect description(merger(7)) == """
+    Maple Falls High: the Axolotls in 2, against Bears Dragons Sharks Tigers Wolves
+    Minimum 3, 0 closed, principal's pick none
+    Marching band, 3: Axolotls Bears Dragons + Sharks Wolves
+    Drama club, 4: Bears Sharks Wolves + Wolves Sharks + Axolotls Sharks
+    Yearbook, 5: Bears Axolotls Dragons Wolves
+    Debate team, 3: Dragons Tigers Sharks + Axolotls Tigers + Tigers Wolves
+    Track team, 5: Sharks Wolves + Wolves Dragons + Dragons Axolotls
+    Anime club, 3: Tigers Axolotls Wolves Dragons + Bears Dragons + Axolotls Sharks
+    Cheer squad, 6: Tigers Wolves Dragons
+    Art club, 3: Tigers Bears Sharks Wolves + Wolves Axolotls + Bears Wolves
+    Robotics, 3: Wolves Bears Sharks
+    """
+}
+
+test "200 merger schools, of all three pars, are the ones that they have always been" {
+  set_time_limit(120s)
+  drawn = List.filled_by(200, i => merger(1 + i * 5025))
+  expect Set.of(drawn.map(puzzle => puzzle.par)).size == 3
+  expect codec.hex(sha256.sha256(drawn.map(description).join("\n")))
+    == "dfdb1de5345890cb92da571dc952fb2196ca2b73a6b47fb00e66ab6bda4b77e9"
+}

@@ -6,7 +6,7 @@ import ./meeting { Meeting }
 import ./pairs { Pair }
 import ./plans {
   alike_gyms_elect_alike, alike_gyms_step_alike, is_hopeless, is_step, leads_to, is_shortest_plan,
-  a_shortest_plan_sets_par, has_true_par, wins,
+  a_shortest_plan_sets_par, has_true_par, needs_at_least, wins,
 }
 import ./puzzle { Puzzle, keeps_to_ballot }
 import ./rulings { choices, is_carried_out, is_elected, is_out_of_order, is_round_of, round_of }
@@ -51,13 +51,15 @@ fn Key.after(self, ruling: Ruling) -> Key {
   }
 }
 
-// Returns none if no rulings at all can win from here.
-pub fn shortest_plan(puzzle: Puzzle, start: Gym) -> List<Ruling>? {
+// Returns none if no rulings at all can win from here. With a `limit`, it gives up once it knows
+// that so many aren't enough.
+pub fn shortest_plan(puzzle: Puzzle, start: Gym, limit: Int? = none) -> List<Ruling>? {
   proved require keeps_to_ballot(puzzle, start)
 
   claim if result is some(plan) { is_shortest_plan(puzzle, start, plan) }
   claim if result is some(plan) { plan.is_empty() == is_elected(puzzle, start) }
-  claim if result is none { is_hopeless(puzzle, start) }
+  claim if result is none and limit is none { is_hopeless(puzzle, start) }
+  claim if result is none and limit is some(most) { needs_at_least(puzzle, start, most + 1) }
 
   if start.is_led_by(puzzle.underdog) { return [] }
 
@@ -80,6 +82,8 @@ pub fn shortest_plan(puzzle: Puzzle, start: Gym) -> List<Ruling>? {
     attempt = attempts[next]
     spec depth = attempt.plan.size + 1
     proof no_shorter_plan_wins(puzzle, start, attempts, next)
+    if limit is some(most) and attempt.plan.size >= most { return none }
+
     rulings = choices(puzzle, attempt.gym)
     current = key_of(attempt.gym)
     for tried, ruling in rulings {
@@ -119,11 +123,17 @@ pub fn shortest_plan(puzzle: Puzzle, start: Gym) -> List<Ruling>? {
 }
 
 // A shortest plan from the puzzle's opening. Its size is the puzzle's par.
-pub fn opening_plan(puzzle: Puzzle) -> List<Ruling>? {
+pub fn opening_plan(puzzle: Puzzle, limit: Int? = none) -> List<Ruling>? {
   claim if result is some(plan) { has_true_par(Puzzle { ..puzzle, par: plan.size }) }
 
   fresh = Meeting(puzzle)
-  plan = try shortest_plan(puzzle, fresh.gym())
+  plan = try shortest_plan(puzzle, fresh.gym(), limit: limit)
   proof a_shortest_plan_sets_par(fresh, plan)
   plan
+}
+
+// Whether every way to win in par has a merge in it.
+pub fn needs_merging(puzzle: Puzzle) -> Bool {
+  unmerged = Puzzle { ..puzzle, allows_merging: false }
+  shortest_plan(unmerged, Meeting(puzzle).gym(), limit: puzzle.par) is none
 }

@@ -52,3 +52,11 @@ test "for any small puzzle, the plan is one of the model's shortest" (sketch: Sk
     none => expect shortest == []
   }
 }
+
+test "a limit leaves a plan that's within it as it was, and gives none otherwise" (sketch: Sketch) {
+  plan = opening_plan(sketch.puzzle())
+  for limit in 0..4 {
+    is_within = plan is some(rulings) and rulings.size <= limit
+    expect opening_plan(sketch.puzzle(), limit: limit) == if is_within { plan } else { none }
+  }
+}

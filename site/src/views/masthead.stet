@@ -6,7 +6,8 @@ import ./portrait { Portrait }
 import ./stars { Stars }
 import ./visit { VisitButton }
 
-pub view Masthead(current: Int?) {
+// `allows_merging` is about the puzzle that's showing, and decides what kind of school comes next.
+pub view Masthead(current: Int?, allows_merging: Bool) {
   <header>
     <h1>"Corners of the Gym"</h1>
     <nav aria-label="Puzzles">
@@ -22,6 +23,8 @@ pub view Masthead(current: Int?) {
         </a>
       }
     </nav>
-    <div class="extras"><VisitButton class="ghost"/><HelpButton/></div>
+    <div class="extras">
+      <VisitButton allows_merging={allows_merging} class="ghost"/><HelpButton/>
+    </div>
   </header>
 }
