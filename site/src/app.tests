@@ -1,6 +1,8 @@
 import test_tabs { css, open_blank_tab, open_tab }
 
-import ./playing { drawn_crowds, merge, open_puzzle, play, rule, take_hint, tallies, wait_for_count }
+import ./playing {
+  drawn_crowds, merge, open_puzzle, play, rule, take_hint, tallies, wait_for_count,
+}
 import ./puzzles/agenda { solutions }
 
 with test_tabs

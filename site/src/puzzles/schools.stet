@@ -4,7 +4,7 @@ import random { Rng }
 
 import ../layout/floor_plan { most_students }
 import ../rules/mascots { Mascot }
-import ../rules/plans { has_true_par }
+import ../rules/plans { has_true_par, par_takes_a_merge }
 import ../rules/puzzle { Clique, Puzzle, total_heads }
 import ../rules/solver { needs_merging, opening_plan }
 
@@ -30,7 +30,7 @@ const landmarks: List<Text> = ["Creek", "Falls", "Grove", "Harbor", "Hill", "Par
 // Draws schools until one makes a good puzzle, which takes a handful of tries.
 pub fn school(number: Int) -> Puzzle {
   claim has_true_par(result) and 2 <= result.par <= 4
-  claim total_heads(result.cliques) <= most_students
+  claim total_heads(result.cliques) <= most_students and not result.allows_merging
 
   var rng = random.new(number)
   loop {
@@ -49,7 +49,8 @@ fn par_if_worthwhile(puzzle: Puzzle) -> Int? {
 
 // The same for a school where the chair may merge, and has to if it's to be won in par.
 pub fn merger(number: Int) -> Puzzle {
-  claim has_true_par(result) and 2 <= result.par <= 4 and result.allows_merging
+  claim has_true_par(result) and 2 <= result.par <= 4
+  claim result.allows_merging and par_takes_a_merge(result)
   claim total_heads(result.cliques) <= most_students
 
   // The seed is changed, or this would often be `school(number)` over again.

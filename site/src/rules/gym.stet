@@ -49,7 +49,11 @@ pub fn Gym.guest_of(self, host: Mascot) -> Mascot? {
   @pairs.first_where(pair => pair.host == host)?.guest
 }
 
-pub fn Gym.is_guest(self, mascot: Mascot) -> Bool { @pairs.any(pair => pair.guest == mascot) }
+pub fn Gym.is_guest(self, mascot: Mascot) -> Bool {
+  claim result == (@host_of(mascot) is not none)
+
+  @pairs.any(pair => pair.guest == mascot)
+}
 
 // It's open, and has a corner to itself.
 pub fn Gym.is_single(self, mascot: Mascot) -> Bool {
@@ -139,6 +143,22 @@ pub proof fn everyone_is_counted_once(gym: Gym) {
   claim every pair in gym.pairs { gym.crowd(pair.guest) == 0 }
 }
 
+// A corner never holds more than two mascots: of any three students in it, two have picked the
+// same.
+pub proof fn no_corner_holds_three(gym: Gym, a: Int, b: Int, c: Int) {
+  require 0 <= a < b < c < gym.places.size
+  require gym.places[a] == gym.places[b] and gym.places[b] == gym.places[c]
+
+  claim gym.picks[a] == gym.picks[b] or gym.picks[b] == gym.picks[c] or gym.picks[a] == gym.picks[c]
+}
+
+// Merging never parts a follower from their friend.
+pub proof fn followers_stand_with_friends(gym: Gym) {
+  claim every i, student in gym.roll.students {
+    if student.friend is some(friend) { gym.places[i] == gym.places[friend] }
+  }
+}
+
 // The two gyms have the same students, minimum, open corners and pairs, though they may list those
 // in different orders.
 pub spec fn is_alike(one: Gym, other: Gym) -> Bool {
@@ -153,6 +173,9 @@ pub proof fn alike_gyms_place_alike(one: Gym, other: Gym) {
   require is_alike(one, other)
 
   claim identical(one.places, other.places)
+  claim every mascot: Mascot {
+    one.crowd(mascot) == other.crowd(mascot) and one.is_guest(mascot) == other.is_guest(mascot)
+  }
 
   prove every student in 0..one.picks.size { one.picks[student] == other.picks[student] }
   prove every student in 0..one.places.size { one.places[student] == other.places[student] }

@@ -1,6 +1,6 @@
 // One attempt at a puzzle: the opening count, and a round for each ruling since.
 import ./counts { Count, Round, Ruling, is_fair_recount, is_settled }
-import ./gym { Gym }
+import ./gym { Gym, everyone_is_counted_once }
 import ./puzzle { Puzzle, is_opening_gym, keeps_to_ballot }
 import ./rulings { is_carried_out, is_in_order, is_out_of_order, round_of }
 
@@ -15,6 +15,15 @@ pub type Meeting { pub readonly puzzle: Puzzle, pub readonly rounds: List<Round>
     every count in round.counts {
       identical(count.gym.roll, @rounds[0].counts[0].gym.roll)
         and keeps_to_ballot(@puzzle, count.gym)
+    }
+  }
+
+  // Corners only merge where that's allowed, and the principal's pick is never a guest.
+  claim every round in @rounds {
+    every count in round.counts {
+      every pair in count.gym.pairs {
+        @puzzle.allows_merging and @puzzle.principals_pick != pair.guest
+      }
     }
   }
 
@@ -85,9 +94,12 @@ pub fn Meeting.is_won(self) -> Bool {
 
   claim result == (gym.open.has(underdog) and is_biggest)
 
-  // The underdog never wins with a corner that should have dissolved.
-  claim if result { gym.crowd(underdog) >= gym.minimum }
+  // The underdog never wins with a corner that should have dissolved, or as somebody's guest.
+  claim if result {
+    gym.crowd(underdog) >= gym.minimum and not gym.is_guest(underdog)
+  }
 
+  proof everyone_is_counted_once(gym)
   @gym().is_led_by(@puzzle.underdog)
 }
 

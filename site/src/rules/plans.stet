@@ -5,7 +5,7 @@ import ./gym { Gym, alike_gyms_place_alike, is_alike }
 import ./meeting { Meeting }
 import ./puzzle { Clique, Puzzle, is_roll_of, total_heads }
 import ./roll { Student }
-import ./rulings { is_elected, is_out_of_order, is_round_of }
+import ./rulings { is_elected, is_out_of_order, is_round_of, may_merge }
 
 part proofs/plans
 
@@ -52,6 +52,17 @@ pub spec fn has_true_par(puzzle: Puzzle) -> Bool {
   }
 }
 
+// Any meeting about this puzzle that's won in par has had a merge.
+pub spec fn par_takes_a_merge(puzzle: Puzzle) -> Bool {
+  every meeting: Meeting {
+    if identical(meeting.puzzle, puzzle)
+        and meeting.is_won()
+        and meeting.rulings_made() <= puzzle.par {
+      any round in meeting.rounds { round.counts[0].cause is :ruled(:merge(_)) }
+    }
+  }
+}
+
 // What's proved of plans holds for the meetings that are really played.
 pub proof fn a_shortest_plan_sets_par(fresh: Meeting, plan: List<Ruling>) {
   require fresh.rounds.size == 1 and is_shortest_plan(fresh.puzzle, fresh.gym(), plan)
@@ -68,7 +79,7 @@ pub proof fn a_shortest_plan_sets_par(fresh: Meeting, plan: List<Ruling>) {
     meetings_open_alike(fresh, played)
     if played.is_won() {
       made = played.rulings_made()
-      a_meeting_is_a_plan(played, made)
+      a_meeting_is_a_plan(rated, played, made)
       wins_carry_over(
         rated,
         fresh.puzzle,

@@ -1,6 +1,6 @@
 // What the chair may rule, and what a ruling does.
-import ./counts { Count, Round, Ruling }
-import ./gym { Gym, has_shut, highest_minimum }
+import ./counts { Count, Round, Ruling, is_fair_recount, is_settled }
+import ./gym { Gym, Minimum, has_shut, highest_minimum }
 import ./mascots { Mascot }
 import ./pairs { Pair }
 import ./puzzle { Puzzle, is_on_ballot, keeps_to_ballot }
@@ -78,8 +78,31 @@ pub fn choices(puzzle: Puzzle, gym: Gym) -> List<Ruling> {
 
   if gym.is_led_by(puzzle.underdog) { return [] }
 
+  var rulings = plain_rulings(puzzle.corners())
+  if puzzle.allows_merging or not gym.pairs.is_empty() { rulings.append(pair_rulings(gym.open)) }
+
+  prove every pair: Pair {
+    rulings.has(:merge(pair)) or not is_fair(puzzle, gym, :merge(pair))
+  }
+
+  prove every guest: Mascot { rulings.has(:split(guest)) or not gym.is_guest(guest) }
+  prove every minimum: Minimum { rulings.has(:set_minimum(minimum)) }
+  prove every mascot in puzzle.corners() {
+    rulings.has(:close(mascot)) and rulings.has(:reopen(mascot))
+  }
+
+  prove every ruling: Ruling {
+    if keeps_to_ballot(puzzle, gym) { rulings.has(ruling) or not is_fair(puzzle, gym, ruling) }
+  }
+
+  rulings.filter(ruling => is_fair(puzzle, gym, ruling))
+}
+
+fn plain_rulings(corners: [Mascot]) -> List<Ruling> {
+  claim every mascot in corners { result.has(:close(mascot)) and result.has(:reopen(mascot)) }
+  claim every minimum: Minimum { result.has(:set_minimum(minimum)) }
+
   var rulings = List<Ruling>()
-  corners = puzzle.corners()
   for done, mascot in corners {
     invariant every listed in corners[..done] {
       rulings.has(:close(listed)) and rulings.has(:reopen(listed))
@@ -89,22 +112,16 @@ pub fn choices(puzzle: Puzzle, gym: Gym) -> List<Ruling> {
   }
 
   for minimum in 1..=highest_minimum { rulings.push(:set_minimum(minimum)) }
-  for pair in gym.pairs { rulings.push(:split(pair.guest)) }
-  if puzzle.allows_merging { rulings.append(merges_among(gym.open)) }
-
-  prove every ruling: Ruling {
-    if keeps_to_ballot(puzzle, gym) { rulings.has(ruling) or is_out_of_order(puzzle, gym, ruling) }
-  }
-
-  rulings.filter(ruling => is_fair(puzzle, gym, ruling))
+  rulings
 }
 
-fn merges_among(mascots: [Mascot]) -> List<Ruling> {
+fn pair_rulings(mascots: [Mascot]) -> List<Ruling> {
   claim every guest in mascots {
-    every host in mascots { result.has(:merge(Pair { guest, host })) }
+    result.has(:split(guest)) and every host in mascots { result.has(:merge(Pair { guest, host })) }
   }
 
-  mascots.flat_map(guest => mascots.map(host => Ruling.merge(Pair { guest, host })))
+  mascots.map(guest => Ruling.split(guest))
+    + mascots.flat_map(guest => mascots.map(host => Ruling.merge(Pair { guest, host })))
 }
 
 // The ruling has made its one change, and no other.
@@ -148,4 +165,31 @@ pub fn round_of(ruling: Ruling, gym: Gym) -> Round {
   claim is_round_of(ruling, gym, result)
 
   Round(Count { cause: :ruled(ruling), gym: carry_out(ruling, gym) })
+}
+
+// A merge moves the guest's whole crowd to the host's corner. Nobody else moves, and nothing
+// dissolves because of it.
+pub proof fn a_merge_moves_just_the_guests(puzzle: Puzzle, before: Gym, pair: Pair, round: Round) {
+  require is_settled(before) and not is_out_of_order(puzzle, before, :merge(pair))
+  require is_round_of(:merge(pair), before, round)
+
+  claim round.counts.size == 1 and round.outcome().places.size == before.places.size
+  claim every student, place in before.places {
+    round.outcome().places[student]
+      == if place == :corner(pair.guest) { :corner(pair.host) } else { place }
+  }
+
+  // Everyone picks as before, so the host grows and the other corners keep their crowds.
+  merged = round.counts[0].gym
+  prove every student in 0..before.picks.size { merged.picks[student] == before.picks[student] }
+  prove every student, place in before.places {
+    merged.places[student] == if place == :corner(pair.guest) { :corner(pair.host) } else { place }
+  }
+
+  prove every mascot: Mascot {
+    mascot == pair.guest or merged.crowd(mascot) >= before.crowd(mascot)
+  }
+
+  prove is_settled(merged)
+  if round.counts.size > 1 { prove is_fair_recount(merged, round.counts[1]) }
 }

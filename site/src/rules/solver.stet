@@ -6,7 +6,8 @@ import ./meeting { Meeting }
 import ./pairs { Pair }
 import ./plans {
   alike_gyms_elect_alike, alike_gyms_step_alike, is_hopeless, is_step, leads_to, is_shortest_plan,
-  a_shortest_plan_sets_par, has_true_par, needs_at_least, wins,
+  a_shortest_plan_sets_par, has_true_par, needs_at_least, par_takes_a_merge,
+  unmerged_wins_take_longer, wins,
 }
 import ./puzzle { Puzzle, keeps_to_ballot }
 import ./rulings { choices, is_carried_out, is_elected, is_out_of_order, is_round_of, round_of }
@@ -92,15 +93,21 @@ pub fn shortest_plan(puzzle: Puzzle, start: Gym, limit: Int? = none) -> List<Rul
       invariant every earlier in rulings[..tried] { is_tried(puzzle, attempts, attempt, earlier) }
 
       beginning = current.after(ruling)
-      if not begun.add(beginning) { continue }
+      if begun.has(beginning) {
+        proof begun_is_tried(puzzle, start, attempts, attempt, ruling, beginning)
+        continue
+      }
 
+      begun.add(beginning)
       round = round_of(ruling, attempt.gym)
       gym = round.outcome()
       proof one_step_on(puzzle, start, attempt, ruling, round)
+      prove is_key_of(beginning, round.counts[0].gym)
       key = key_of(gym)
       if seen.has(key) {
         proof seen_is_reached(puzzle, start, attempts, seen, key, gym, depth)
         proof outcome_settles_ruling(puzzle, attempts, attempt, ruling, round)
+        proof outcome_settles_key(start, attempts, beginning, round)
         continue
       }
 
@@ -111,7 +118,10 @@ pub fn shortest_plan(puzzle: Puzzle, start: Gym, limit: Int? = none) -> List<Rul
       seen.add(key)
       attempts.push(Attempt { gym, plan })
       proof nothing_is_forgotten(puzzle, earlier_attempts, attempts)
+      proof keys_stay_settled(start, earlier_attempts, attempts)
+      prove is_alike(attempts[attempts.size - 1].gym, gym)
       proof outcome_settles_ruling(puzzle, attempts, attempt, ruling, round)
+      proof outcome_settles_key(start, attempts, beginning, round)
     }
 
     prove every ruling: Ruling { is_tried(puzzle, attempts, attempt, ruling) }
@@ -134,6 +144,12 @@ pub fn opening_plan(puzzle: Puzzle, limit: Int? = none) -> List<Ruling>? {
 
 // Whether every way to win in par has a merge in it.
 pub fn needs_merging(puzzle: Puzzle) -> Bool {
+  claim if result { par_takes_a_merge(puzzle) }
+
   unmerged = Puzzle { ..puzzle, allows_merging: false }
-  shortest_plan(unmerged, Meeting(puzzle).gym(), limit: puzzle.par) is none
+  fresh = Meeting(puzzle)
+  if shortest_plan(unmerged, fresh.gym(), limit: puzzle.par) is not none { return false }
+
+  proof unmerged_wins_take_longer(fresh, unmerged)
+  true
 }

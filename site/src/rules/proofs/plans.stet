@@ -12,7 +12,19 @@ pub proof fn alike_gyms_step_alike(
 
   claim is_step(puzzle, one, ruling, after)
 
+  alike_gyms_allow_alike(puzzle, one, other, ruling)
+}
+
+proof fn alike_gyms_allow_alike(puzzle: Puzzle, one: Gym, other: Gym, ruling: Ruling) {
+  require is_alike(one, other)
+
+  claim is_out_of_order(puzzle, one, ruling) == is_out_of_order(puzzle, other, ruling)
+
   alike_gyms_elect_alike(puzzle, one, other)
+  alike_gyms_place_alike(one, other)
+  if ruling is :merge(pair) {
+    prove may_merge(puzzle, one, pair) == may_merge(puzzle, other, pair)
+  }
 }
 
 pub proof fn alike_gyms_elect_alike(puzzle: Puzzle, one: Gym, other: Gym) {
@@ -136,27 +148,64 @@ spec fn rulings_of(meeting: Meeting, made: Int) -> [Ruling] {
   rulings_of(meeting, made - 1) + [ruling]
 }
 
-proof fn a_meeting_is_a_plan(meeting: Meeting, made: Int) {
-  require 0 <= made < meeting.rounds.size
+// Each of the meeting's rulings would be in order in this puzzle, which may not be its own.
+spec fn would_allow(puzzle: Puzzle, meeting: Meeting) -> Bool {
+  every i in 1..meeting.rounds.size {
+    if meeting.rounds[i].counts[0].cause is :ruled(ruling) {
+      not is_out_of_order(puzzle, meeting.rounds[i - 1].outcome(), ruling)
+    }
+  }
+}
+
+proof fn a_meeting_is_a_plan(puzzle: Puzzle, meeting: Meeting, made: Int) {
+  require 0 <= made < meeting.rounds.size and would_allow(puzzle, meeting)
   decreases made
 
   claim leads_to(
-    meeting.puzzle,
+    puzzle,
     meeting.rounds[0].outcome(),
     rulings_of(meeting, made),
     meeting.rounds[made].outcome(),
   )
 
   if made == 0 { return }
-  a_meeting_is_a_plan(meeting, made - 1)
+  a_meeting_is_a_plan(puzzle, meeting, made - 1)
 
   // The last round is one step on from the plan so far.
   (earlier, round) = (meeting.rounds[made - 1], meeting.rounds[made])
   prove round.counts[0].cause is :ruled(_)
   if round.counts[0].cause is :ruled(ruling) {
     prove is_round_of(ruling, earlier.outcome(), round)
-    prove is_step(meeting.puzzle, earlier.outcome(), ruling, round.outcome())
+    prove is_step(puzzle, earlier.outcome(), ruling, round.outcome())
     prove identical(rulings_of(meeting, made), rulings_of(meeting, made - 1) + [ruling])
     prove identical(rulings_of(meeting, made)[..made - 1], rulings_of(meeting, made - 1))
+  }
+}
+
+// A meeting with no merge in it would have gone the same way if merging weren't allowed.
+pub proof fn unmerged_wins_take_longer(fresh: Meeting, unmerged: Puzzle) {
+  require fresh.rounds.size == 1
+  require identical(unmerged, Puzzle { ..fresh.puzzle, allows_merging: false })
+  require needs_at_least(unmerged, fresh.gym(), fresh.puzzle.par + 1)
+
+  claim par_takes_a_merge(fresh.puzzle)
+
+  prove every played: Meeting {
+    if identical(played.puzzle, fresh.puzzle)
+        and played.is_won()
+        and every round in played.rounds { round.counts[0].cause is not :ruled(:merge(_)) } {
+      played.rulings_made() > fresh.puzzle.par
+    }
+  } by {
+    meetings_open_alike(fresh, played)
+    made = played.rulings_made()
+    a_meeting_is_a_plan(unmerged, played, made)
+    wins_carry_over(
+      unmerged,
+      unmerged,
+      played.rounds[0].outcome(),
+      fresh.gym(),
+      rulings_of(played, made),
+    )
   }
 }

@@ -112,6 +112,47 @@ proof fn outcome_settles_ruling(
   }
 }
 
+// Rounds that begin with one key all end alike.
+proof fn outcome_settles_key(start: Gym, attempts: [Attempt], key: Key, round: Round) {
+  require is_key_of(key, round.counts[0].gym) and identical(round.counts[0].gym.roll, start.roll)
+  require any attempt in attempts { is_alike(attempt.gym, round.outcome()) }
+
+  claim is_settled_among(start, attempts, key)
+
+  prove every other: Round {
+    if is_key_of(key, other.counts[0].gym) and identical(other.counts[0].gym.roll, start.roll) {
+      is_alike(round.outcome(), other.outcome())
+    }
+  } by {
+    alike_rounds_go_alike(round, other)
+  }
+}
+
+proof fn begun_is_tried(
+  puzzle: Puzzle,
+  start: Gym,
+  attempts: [Attempt],
+  attempt: Attempt,
+  ruling: Ruling,
+  key: Key,
+) {
+  require identical(attempt.gym.roll, start.roll) and are_in_order(attempts, attempt.plan.size + 1)
+  require is_settled_among(start, attempts, key)
+  require every after: Gym {
+    if is_carried_out(ruling, attempt.gym, after) { is_key_of(key, after) }
+  }
+
+  claim is_tried(puzzle, attempts, attempt, ruling)
+}
+
+proof fn keys_stay_settled(start: Gym, earlier: [Attempt], later: [Attempt]) {
+  require earlier.size <= later.size and identical(earlier, later[..earlier.size])
+
+  claim every key: Key {
+    if is_settled_among(start, earlier, key) { is_settled_among(start, later, key) }
+  }
+}
+
 proof fn nothing_is_forgotten(puzzle: Puzzle, earlier: [Attempt], later: [Attempt]) {
   require earlier.size <= later.size and identical(earlier, later[..earlier.size])
 
