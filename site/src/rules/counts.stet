@@ -83,9 +83,10 @@ pub proof fn alike_rounds_go_alike(one: Round, other: Round) {
     alike_at(one, other, i)
   }
 
-  // Where one round ends the other has settled too, and so has no further recount.
   (last, other_last) = (one.counts[shared - 1].gym, other.counts[shared - 1].gym)
   alike_gyms_place_alike(last, other_last)
+
+  // Where one round ends the other has settled too, and so has no further recount.
   prove is_settled(last) and is_settled(other_last)
   if one.counts.size > shared { prove is_fair_recount(last, one.counts[shared]) }
   if other.counts.size > shared { prove is_fair_recount(other_last, other.counts[shared]) }
@@ -113,7 +114,7 @@ proof fn alike_recounts(one: Gym, after_one: Count, other: Gym, after_other: Cou
 }
 
 // The name of the corner that this mascot was in as the count at `at` began.
-fn corner_before(counts: [Count], at: Int, mascot: Mascot) -> Mascot {
+fn corner_before(counts: [Count], at: Size, mascot: Mascot) -> Mascot {
   claim if 1 <= at <= counts.size and counts[at - 1].gym.is_guest(mascot) {
     counts[at - 1].gym.pairs.has(Pair { guest: mascot, host: result })
   } else {

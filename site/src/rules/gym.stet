@@ -178,5 +178,4 @@ pub proof fn alike_gyms_place_alike(one: Gym, other: Gym) {
   }
 
   prove every student in 0..one.picks.size { one.picks[student] == other.picks[student] }
-  prove every student in 0..one.places.size { one.places[student] == other.places[student] }
 }

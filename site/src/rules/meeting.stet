@@ -2,6 +2,7 @@
 import ./counts { Count, Round, Ruling, is_fair_recount, is_settled }
 import ./gym { Gym, everyone_is_counted_once }
 import ./puzzle { Puzzle, is_opening_gym, keeps_to_ballot }
+import ./roll { Roll }
 import ./rulings { is_carried_out, is_in_order, is_out_of_order, round_of }
 
 pub type Meeting { pub readonly puzzle: Puzzle, pub readonly rounds: List<Round> }
@@ -10,22 +11,28 @@ pub type Meeting { pub readonly puzzle: Puzzle, pub readonly rounds: List<Round>
   claim is_opening_gym(@puzzle, @rounds[0].counts[0].gym)
   claim every i in 1..@rounds.size { follows(@puzzle, @rounds[i - 1], @rounds[i]) }
 
-  // Whatever the chair rules, no student is added, lost or changed, and no stray corner opens.
+  // Whatever the chair rules, no student is added, lost or changed.
   claim every round in @rounds {
-    every count in round.counts {
-      identical(count.gym.roll, @rounds[0].counts[0].gym.roll)
-        and keeps_to_ballot(@puzzle, count.gym)
-    }
+    keeps_to_puzzle(@puzzle, @rounds[0].counts[0].gym.roll, round)
   }
 
-  // Corners only merge where that's allowed, and the principal's pick is never a guest.
-  claim every round in @rounds {
-    every count in round.counts {
-      every pair in count.gym.pairs {
-        @puzzle.allows_merging and @puzzle.principals_pick != pair.guest
+// No stray corner opens, corners only merge where that's allowed, and the principal's pick is never
+// a guest.
+spec fn keeps_to_puzzle(puzzle: Puzzle, roll: Frozen<Roll>, round: Round) -> Bool {
+  every count in round.counts {
+    identical(count.gym.roll, roll)
+      and keeps_to_ballot(puzzle, count.gym)
+      and every pair in count.gym.pairs {
+        puzzle.allows_merging and puzzle.principals_pick != pair.guest
       }
-    }
   }
+}
+
+proof fn rulings_keep_to_puzzle(puzzle: Puzzle, roll: Frozen<Roll>, earlier: Round, later: Round) {
+  require keeps_to_puzzle(puzzle, roll, earlier) and follows(puzzle, earlier, later)
+
+  claim keeps_to_puzzle(puzzle, roll, later)
+}
 
 // A round begins with a ruling that was in order, made on the gym that the round before it left.
 spec fn follows(puzzle: Puzzle, earlier: Round, later: Round) -> Bool {
@@ -119,7 +126,15 @@ pub fn Meeting.rule(edit self, ruling: Ruling) -> ignorable Bool {
   claim if ruling is :close(mascot) and @puzzle.principals_pick == mascot { not result }
 
   if not @allows(ruling) { return false }
-  @rounds.push(round_of(ruling, @gym()))
+
+  round = round_of(ruling, @gym())
+  proof rulings_keep_to_puzzle(
+    @puzzle,
+    @rounds[0].counts[0].gym.roll,
+    @rounds[@rounds.size - 1],
+    round,
+  )
+  @rounds.push(round)
   true
 }
 

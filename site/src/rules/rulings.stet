@@ -1,5 +1,5 @@
 // What the chair may rule, and what a ruling does.
-import ./counts { Count, Round, Ruling, is_fair_recount, is_settled }
+import ./counts { Count, Round, Ruling, is_settled }
 import ./gym { Gym, Minimum, has_shut, highest_minimum }
 import ./mascots { Mascot }
 import ./pairs { Pair }
@@ -103,14 +103,7 @@ fn plain_rulings(corners: [Mascot]) -> List<Ruling> {
   claim every minimum: Minimum { result.has(:set_minimum(minimum)) }
 
   var rulings = List<Ruling>()
-  for done, mascot in corners {
-    invariant every listed in corners[..done] {
-      rulings.has(:close(listed)) and rulings.has(:reopen(listed))
-    }
-
-    rulings.extend([:close(mascot), :reopen(mascot)])
-  }
-
+  for mascot in corners { rulings.extend([:close(mascot), :reopen(mascot)]) }
   for minimum in 1..=highest_minimum { rulings.push(:set_minimum(minimum)) }
   rulings
 }
@@ -191,5 +184,4 @@ pub proof fn a_merge_moves_just_the_guests(puzzle: Puzzle, before: Gym, pair: Pa
   }
 
   prove is_settled(merged)
-  if round.counts.size > 1 { prove is_fair_recount(merged, round.counts[1]) }
 }

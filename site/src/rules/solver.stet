@@ -102,7 +102,6 @@ pub fn shortest_plan(puzzle: Puzzle, start: Gym, limit: Int? = none) -> List<Rul
       round = round_of(ruling, attempt.gym)
       gym = round.outcome()
       proof one_step_on(puzzle, start, attempt, ruling, round)
-      prove is_key_of(beginning, round.counts[0].gym)
       key = key_of(gym)
       if seen.has(key) {
         proof seen_is_reached(puzzle, start, attempts, seen, key, gym, depth)
@@ -117,7 +116,6 @@ pub fn shortest_plan(puzzle: Puzzle, start: Gym, limit: Int? = none) -> List<Rul
       spec (earlier_attempts, earlier_seen) = (attempts, seen)
       seen.add(key)
       attempts.push(Attempt { gym, plan })
-      proof nothing_is_forgotten(puzzle, earlier_attempts, attempts)
       proof keys_stay_settled(start, earlier_attempts, attempts)
       prove is_alike(attempts[attempts.size - 1].gym, gym)
       proof outcome_settles_ruling(puzzle, attempts, attempt, ruling, round)

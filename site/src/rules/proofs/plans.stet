@@ -173,12 +173,8 @@ proof fn a_meeting_is_a_plan(puzzle: Puzzle, meeting: Meeting, made: Int) {
 
   // The last round is one step on from the plan so far.
   (earlier, round) = (meeting.rounds[made - 1], meeting.rounds[made])
-  prove round.counts[0].cause is :ruled(_)
   if round.counts[0].cause is :ruled(ruling) {
-    prove is_round_of(ruling, earlier.outcome(), round)
     prove is_step(puzzle, earlier.outcome(), ruling, round.outcome())
-    prove identical(rulings_of(meeting, made), rulings_of(meeting, made - 1) + [ruling])
-    prove identical(rulings_of(meeting, made)[..made - 1], rulings_of(meeting, made - 1))
   }
 }
 

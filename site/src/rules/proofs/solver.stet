@@ -153,16 +153,6 @@ proof fn keys_stay_settled(start: Gym, earlier: [Attempt], later: [Attempt]) {
   }
 }
 
-proof fn nothing_is_forgotten(puzzle: Puzzle, earlier: [Attempt], later: [Attempt]) {
-  require earlier.size <= later.size and identical(earlier, later[..earlier.size])
-
-  claim every attempt in earlier {
-    every ruling: Ruling {
-      if is_tried(puzzle, earlier, attempt, ruling) { is_tried(puzzle, later, attempt, ruling) }
-    }
-  }
-}
-
 // Every attempt with fewer rulings than this has been followed.
 spec fn is_searched_to(attempts: [Attempt], next: Int, rulings: Int) -> Bool {
   0 <= next and every i in next..attempts.size { rulings <= attempts[i].plan.size }
