@@ -25,7 +25,7 @@ It's written in Stet, whose pages are experimental. It has only been tried in Ch
 
     stet run --watch    # serves it at http://127.0.0.1:8080, and needs Node 22.15 or later
     stet prove          # proves the rules
-    stet test           # runs the tests, some of them in Chromium
+    stet test           # runs the tests, some of them in Chromium. --scripts times the page too
     stet release        # writes the site to site/dist, to be served from the top of a site
 
 ## The rules
@@ -71,27 +71,37 @@ without it. Puzzles 1 to 10 and `/?school=N` offer none.
 These hold for any students, any lists and any rulings.
 
 - A meeting opens with its puzzle's minimum, and with every corner on the ballot but the closed ones.
-  Its students are the cliques' members and followers, each with the right list and friend, and a
-  clique always stands together. No later count changes a student, or opens a corner that isn't on
-  the ballot.
-- Rules 1 to 3 hold at every count, and the head counts add up to the number of students.
-- Rule 4 holds, and a tie goes to the first in the table of mascots. The dissolving always ends, and
-  leaves no open corner under the minimum.
+  None has merged. Its students are the cliques' members and followers, each with the right list and
+  friend, and a clique always stands together. No later count changes a student, or opens a corner
+  that isn't on the ballot.
+- Rules 1 to 3 hold at every count, with whoever chooses a guest standing in its host's corner. The
+  head counts add up to the number of students, and nobody counts for a guest.
+- Rule 4 holds, with a pair as one corner under its host's name, and a tie goes to the first in the
+  table of mascots. The dissolving always ends, and leaves no corner in use under the minimum.
 - A ruling is refused if the vote is won, or if it would change nothing, close the principal's pick or
-  open a corner that isn't on the ballot. Every other ruling is taken.
-- A ruling makes its one change and no other, and one that's refused changes nothing.
-- A meeting is won exactly when the underdog has the strictly biggest corner of the settled gym.
+  a guest, open a corner that isn't on the ballot, or make a merge that the rules above don't allow.
+  Every other ruling is taken.
+- A ruling makes its one change and no other, and one that's refused changes nothing. A host that's
+  closed or dissolves takes its guest with it, at the same count.
+- A merge moves the guest's whole crowd to the host's corner, moves nobody else and dissolves nothing.
+- No corner ever holds more than two mascots. The principal's pick is never a guest, and there's never
+  a pair in a puzzle that doesn't allow merging.
+- A meeting is won exactly when the underdog has the strictly biggest corner of the settled gym, and
+  never while it's a guest.
 - A meeting's list of counts runs from its opening to where it now stands. Each count is one fair
   recount or one ruling on from the last, and it has as many rulings as were made.
-- A shut corner counts as dissolved just when it has dissolved and hasn't been closed since.
+- A shut mascot counts as dissolved just when it has dissolved and hasn't been closed since, whether
+  alone or with its host.
 - Undo takes back exactly the last ruling and what it set off.
 - The migrations between two counts list each pair of places that anyone moved between, once, with
   the right number and the biggest first. A forecast has the migrations of the first count at which
   the ruling would really move anyone.
-- The solver's plan wins, and no shorter plan does. It finds none only if none exists.
+- The solver's plan wins, and no shorter plan does, counting merges and splits where they're allowed.
+  It finds none only if none exists, or none within the limit that it was given.
 - A hint's ruling begins a shortest way to win, and a hint has one whenever there's still a way.
 - A made-up school can be won in its par, which is from 2 to 4, and no meeting wins it in fewer. It
-  has no more students than the gym's limit.
+  has no more students than the gym's limit. A merger school allows merging, and no meeting wins it
+  in par without a merge. The other schools don't allow it.
 - Par earns three stars, one more ruling earns two, and any more earn one.
 - Recording a win keeps the lower of the old and new number of rulings. Every other puzzle keeps its
   score, or stays without one.
@@ -102,29 +112,38 @@ These hold for any students, any lists and any rulings.
   or what it draws and says from their answers.
 - They cover the calls that return. It isn't proved that nothing panics, that the solver ends, or that
   every number finds a school, since schools are drawn until one makes a good puzzle.
-- The ten puzzles' pars are written by hand, so they're tested and not proved.
+- The fourteen puzzles' pars are written by hand, so they're tested and not proved. So is that the
+  last four need a merge.
 
 A few things are checked as the page runs, and a failure is a panic: that a clique has a member, that
-a friend is already on the roll, that two counts being compared have as many students, and that
+a friend is already on the roll, that two counts being compared have as many students, that a merge
+being carried out is of two unpaired corners, that an arrow has room for its number, and that
 everyone has a spot and a name.
 
 ## What's only tested
 
 Several of these use a plain model of the vote, rules/model.tests, which calls none of the page's code.
 
-- That the vote matches the model at every position that the ten puzzles can reach, and in small
-  generated puzzles. That the table of mascots is in alphabetical order.
-- That each of the ten has the right par, by the solver, by the model and by separately found answers.
-  What the stories say about winning is checked against all of a puzzle's shortest plans.
-- That a school's address goes on showing the same school. School 7 is written out, 200 more are
-  pinned by a digest, and four are opened in the page. A failure there means that old links would
-  change, so mend the code and not the test.
+- That the vote matches the model at every position that the fourteen puzzles can reach, and in
+  small generated puzzles. That the table of mascots is in alphabetical order.
+- That each puzzle has the right par, by the solver, by the model and by separately found answers.
+  What the stories say about winning is checked against all of a puzzle's shortest plans, and so is
+  that the Jellyfish need two rivals merged and the Crabs need a split.
+- That a school's address goes on showing the same school. Of each kind, school 7 is written out,
+  200 more are pinned by a digest, and some are opened in the page. A failure there means that old
+  links would change, so mend the code and not the test.
+- That a school opens, and a hint comes, within two seconds. test/speed.mjs times the slowest of the
+  first 100,000 merger schools, which opens in about 0.8 s, and the longest search for a hint that
+  was found in 3,000, which takes about 0.2 s. It hasn't been timed on a phone.
 - That a school is found for the numbers that are tried, and that a full gym has spots and names.
 - That the page saves a win under the right puzzle however the player leaves, keeps wins from two
   tabs, and reads old scores.
 - That an address shows what it names or says that it can't, in light colors on any device.
 - That a dimmed button does nothing, and that the keyboard can find out what each tooltip says. Only
   a pointer can tell which figure on the floor is which student.
+- That a merge can be picked by mouse, finger or keyboard, and backed out of.
+- That no arrow's number is on the minimum, and that a phone shows the head counts with the lists
+  and opens the chart at the win.
 - All that's drawn or said: the banners, where students stand and walk, the arrows, the tables, the
   announcer, the words of a hint, the chart and the stars. Page tests read these back, and try double
   clicks, undoing in the middle of a count, resizing and random presses. One compares the banners with
@@ -134,10 +153,10 @@ Several of these use a plain model of the vote, rules/model.tests, which calls n
 
 | In site/src | What it has |
 |-|-|
-| rules/ | The vote, its claims and the solver. Start with roll.stet, gym.stet and counts.stet |
+| rules/ | The vote, its claims and the solver. Start with roll.stet, pairs.stet, gym.stet and counts.stet |
 | rules/plans.stet, rules/proofs/ | What a winning plan and a true par are, and the lemmas behind the solver |
-| puzzles/ | The ten puzzles, and the maker of other schools |
-| layout/ | The geometry of the floor, the walk and the chart, as plain functions |
+| puzzles/ | The fourteen puzzles, and the maker of other schools |
+| layout/ | The geometry of the floor, the arrows, the walk and the chart, as plain functions |
 | game.stet, walk.stet, progress.stet, device.stet | The page's state |
 | minutes.stet, hints.stet, names.stet | What the page says |
 | app.stet, views/ | The addresses, and the views with their style sheets |
@@ -145,4 +164,5 @@ Several of these use a plain model of the vote, rules/model.tests, which calls n
 The page uses Stet's look, data_table, dialog, tabs, tooltips and icons. It leaves out extra/undo,
 since a meeting already keeps its rounds for the chart, and widgets/shortcuts, since every control is
 one that the keyboard reaches. The chart's list of students is a plain select and not a combobox, so
-that the arrow keys step from thread to thread.
+that the arrow keys step from thread to thread. A host is picked on its own banner and not from
+widgets/menus, whose popup would cover the floor where the arrows are drawn.
