@@ -3,6 +3,7 @@
 // clock, so this times the built site in Chromium. It counts the processor's time on the page's
 // thread, which other work on the machine hardly changes.
 import { spawn } from "node:child_process";
+import { once } from "node:events";
 import { mkdtempSync, readFileSync, rmSync } from "node:fs";
 import { createServer } from "node:http";
 import { tmpdir } from "node:os";
@@ -21,14 +22,16 @@ const slowHints = [
 
 const types = { ".html": "text/html", ".js": "text/javascript", ".css": "text/css", ".svg": "image/svg+xml" };
 const server = createServer((request, response) => {
-  const path = new URL(request.url, process.env.URL).pathname.replace(/\/$/, "/index.html");
+  const path = new URL(request.url, origin).pathname.replace(/\/$/, "/index.html");
   try {
     const body = readFileSync(join(process.env.SITE, path));
     response.writeHead(200, { "content-type": types[extname(path)] ?? "text/plain" }).end(body);
   } catch {
     response.writeHead(404).end();
   }
-}).listen(process.env.PORT, "127.0.0.1");
+}).listen(0, "127.0.0.1");
+await once(server, "listening");
+const origin = `http://127.0.0.1:${server.address().port}`;
 
 const profile = mkdtempSync(join(tmpdir(), "speed-"));
 const browser = spawn(
@@ -69,7 +72,7 @@ async function newTab() {
   return {
     until,
     open: async (address) => {
-      await send("Page.navigate", { url: new URL(address, process.env.URL).href });
+      await send("Page.navigate", { url: origin + address });
       await until(`!!document.querySelector(".banner")`);
     },
     press: (label) => until(`[...document.querySelectorAll("button:not([aria-disabled=true])")]
