@@ -8,8 +8,8 @@ chart that follows every student, and can pick out any one of them. It opens at 
 - **Who wants what** has each clique's votes and ranked list. **Students** has everyone's own list,
   with their clique or friend, and **Minutes** has each count so far. Where these are below the gym,
   as on a phone, every corner's head count stays in view above them.
-- Point at a ruling, or tab to it, to see where it would send people first. No arrow's number covers
-  the minimum.
+- Point at a ruling, or tab to it, to see where it would send people first. No arrow or its number
+  covers the minimum.
 - To merge, press **Merge** on the guest's banner and then **Host** on a bigger corner's. Until then
   no other ruling can be made, and **Cancel** or Escape backs out for free.
 - The fewest possible rulings earn three stars, and one more earns two. Undo and hints are free.

@@ -1,13 +1,20 @@
 // Arrows across the floor, which show where a ruling would send people first.
 import ../layout/arrows { Arrow, arrows_for, badge_radius }
-import ../layout/floor_plan { FloorPlan }
+import ../layout/floor_plan { FloorPlan, center_circle_radius }
 import ../rules/migrations { Migration }
 import ./portrait { team_of }
 
+// The arrows pass under the center circle, so that the minimum can still be read.
 pub view Forecast(plan: FloorPlan, migrations: [Migration]) {
-  for arrow in arrows_for(plan, migrations) key (arrow.migration.from, arrow.migration.to) {
-    <NumberedArrow arrow={arrow}/>
-  }
+  <mask id="around-center" maskUnits="userSpaceOnUse">
+    <rect width={plan.width()} height={plan.height} fill="white"/>
+    <circle cx={plan.center().x} cy={plan.center().y} r={center_circle_radius} fill="black"/>
+  </mask>
+  <g mask="url(#around-center)">
+    for arrow in arrows_for(plan, migrations) key (arrow.migration.from, arrow.migration.to) {
+      <NumberedArrow arrow={arrow}/>
+    }
+  </g>
 }
 
 view NumberedArrow(arrow: Arrow) {

@@ -80,3 +80,17 @@ test "the number on an arrow across center court leaves the minimum clear" {
   badge = tab.bounding_box(css(".arrow circle"))
   expect not tab.bounding_boxes(css(".markings text")).any(words => words.overlaps(badge))
 }
+
+// A test can't read an SVG's pixels, so this reads the mask.
+test "the shaft of an arrow across center court passes under the center circle" {
+  tab = open_puzzle(1)
+  tab.resize(each(390, 1280), 800)
+  tab.hover("Close Sharks")
+  expect tab.count(css(`[mask="url(#around-center)"] .shaft`)) == 1
+  hole = ["cx", "cy", "r"].flat_map(name => {
+    numbers_in(tab.attribute(css("#around-center [fill=black]"), name))
+  })
+
+  expect hole[..2] == numbers_in(tab.attribute(css(".markings"), "transform"))
+  expect hole[2..] == numbers_in(tab.attribute(css(".markings circle"), "r"))
+}
