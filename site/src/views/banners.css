@@ -87,3 +87,10 @@ h3 { grid-area: name; margin: 0; font-size: 0.9rem; line-height: 1.2; }
 @container gym (max-width: 560px) {
   .merging { grid-template: "portrait name" auto "portrait tally" auto "button button" 2.2rem "merger merger" 2.2rem / auto minmax(0, 1fr); }
 }
+
+/* There's no room here for a long name beside the portrait, so it has a row of its own. */
+@container gym (max-width: 370px) {
+  .banner { grid-template: "name name" auto "portrait tally" auto "button button" auto / auto minmax(0, 1fr); }
+  .merging { grid-template: "name name" auto "portrait tally" auto "button button" 2.2rem "merger merger" 2.2rem / auto minmax(0, 1fr); }
+  .shut .portrait, .companion { width: 5.4cqi; height: auto; }
+}
