@@ -1,6 +1,7 @@
 // The state of the puzzle that's being played. The meeting settles a ruling all at once, and this
 // shows its counts one after another, so that the player can follow them.
 import ./hints { Hint, hint_for }
+import ./minutes { Minute, minute_of, minutes_of }
 import ./rules/counts { Ruling }
 import ./rules/gym { Minimum }
 import ./rules/mascots { Mascot }
@@ -8,6 +9,7 @@ import ./rules/meeting { Meeting }
 import ./rules/migrations { Migration, first_wave }
 import ./rules/pairs { Pair }
 import ./rules/puzzle { Puzzle }
+import ./rules/rulings { round_of }
 
 pub const walking_time = 1200ms
 const warning_time = 600ms
@@ -35,6 +37,12 @@ pub helper game(puzzle: Puzzle, on.win: Int) {
   live all_counts = @meeting.counts()
   pub live counts = @all_counts[..@shown_count].list()
   pub live gym = @counts[@shown_count - 1].gym
+
+  // Every press is announced, though one in a run has no line of its own in the minutes.
+  var just_ruled: Minute? = none
+
+  pub live news =
+    @just_ruled else minutes_of(@counts).last() else panic("a meeting has its opening count")
 
   // The corner that dissolves at the next count.
   pub live doomed = if @all_counts.get(@shown_count)?.cause is some(:dissolved(mascot)) {
@@ -67,6 +75,7 @@ pub helper game(puzzle: Puzzle, on.win: Int) {
     while @shown_count < @all_counts.size {
       await sleep(warning_time)
       @shown_count += 1
+      @just_ruled = none
       await sleep(walking_time)
     }
   }
@@ -117,11 +126,15 @@ pub helper game(puzzle: Puzzle, on.win: Int) {
   }
 
   fn rule(ruling: Ruling) {
+    round = round_of(ruling, @gym)
+    @just_ruled = minute_of(@gym, round.counts[0])
     @meeting.rule(ruling)
     @considered = none
     @picked = none
     @hint = none
-    @shown_count += 1
+
+    // A run rewrites its earlier counts, so this goes by the recounts that are yet to be seen.
+    @shown_count = @all_counts.size - (round.counts.size - 1)
     show_counts()
     if @meeting.is_won() { on.win(@meeting.rulings_made()) }
   }
@@ -143,6 +156,7 @@ pub helper game(puzzle: Puzzle, on.win: Int) {
     show_counts.stop()
     @picked = none
     @hint = none
+    @just_ruled = none
     @shown_count = @all_counts.size
   }
 

@@ -2,7 +2,7 @@ import test_tabs { BrowserTab, css, open_tab, wait }
 
 import ./playing { make, open_puzzle, rule, tallies, wait_for_count }
 import ./puzzles/agenda { puzzles }
-import ./rules/model { Position }
+import ./rules/model { Milestone }
 
 with test_tabs
 
@@ -132,8 +132,8 @@ type PuzzleIndex = Int where 0 <= it < puzzles.size
 type Choice = Int where 0 <= it < 32
 type Step = make(Choice) | make_and_skip(Choice) | make_and_undo_midway(Choice) | undo | start_over
 
-fn expect_to_show(tab: BrowserTab, puzzle: Puzzle, history: [Position]) {
-  position = history[history.size - 1]
+fn expect_to_show(tab: BrowserTab, puzzle: Puzzle, history: [Milestone]) {
+  position = history[history.size - 1].position
   corners = position.open.filter(mascot => model.home(position, mascot) == mascot)
   crowds = corners.map(mascot => "{model.votes(puzzle, position, mascot)}")
   expect tab.texts(css(".banner:not(.shut) h3")) == position.open.map(mascot => copy mascot.title)
@@ -143,8 +143,16 @@ fn expect_to_show(tab: BrowserTab, puzzle: Puzzle, history: [Position]) {
 
   expect tab.texts(css(".seated b")) == ["{model.votes(puzzle, position, none)}"]
   expect tab.texts(css(".minimum")) == ["{position.minimum}"]
-  expect tab.is_visible("{history.size - 1} made")
+  expect tab.is_visible("{history[history.size - 1].made} made")
   expect tab.count(css("dialog")) == if model.has_won(puzzle, position) { 1 } else { 0 }
+}
+
+fn undo(tab: BrowserTab, edit history: List<Milestone>) {
+  expect tab.is_disabled("Undo") == (history.size == 1)
+  if history.size == 1 { return }
+
+  tab.click("Undo")
+  history.truncate(history.size - 1)
 }
 
 test "whatever is pressed, the gym shows what the model says" (
@@ -154,10 +162,9 @@ test "whatever is pressed, the gym shows what the model says" (
   set_time_limit(5m)
   puzzle = puzzles[index]
   tab = open_puzzle(index + 1)
-  var history: List<Position> = [model.opening(puzzle)]
+  var history: List<Milestone> = [Milestone { position: model.opening(puzzle) }]
   for step in steps {
-    position = copy history[history.size - 1]
-    rulings = model.fair_rulings(puzzle, position)
+    rulings = model.fair_rulings(puzzle, history[history.size - 1].position)
     if rulings.is_empty() { return }
 
     match step {
@@ -165,17 +172,15 @@ test "whatever is pressed, the gym shows what the model says" (
         ruling = rulings[choice % rulings.size]
         make(tab, ruling)
         if step is :make_and_skip(_) and tab.is_visible("Skip") { tab.click("Skip") }
-        history.push(model.after(puzzle, position, ruling))
+        model.press(puzzle, edit history, ruling)
       }
       :make_and_undo_midway(choice) => {
         make(tab, rulings[choice % rulings.size])
+        model.press(puzzle, edit history, rulings[choice % rulings.size])
         wait(2s)
-        tab.click("Undo")
+        undo(tab, edit history)
       }
-      :undo => if history.size > 1 {
-        tab.click("Undo")
-        history.truncate(history.size - 1)
-      }
+      :undo => undo(tab, edit history)
       :start_over => if history.size > 1 {
         tab.click("Start over")
         history.truncate(1)

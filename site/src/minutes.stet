@@ -12,7 +12,7 @@ pub fn minutes_of(counts: [Count]) -> List<Minute> {
   List.filled_by(counts.size, i => minute_of(counts[max(0, i - 1)].gym, counts[i]))
 }
 
-fn minute_of(before: Gym, count: Count) -> Minute {
+pub fn minute_of(before: Gym, count: Count) -> Minute {
   moves = migrations(before, count.gym)
   match count.cause {
     :opening => Minute {

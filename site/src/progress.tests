@@ -39,7 +39,8 @@ test "wins in two tabs are both kept" {
 test "a puzzle keeps its best score, which a worse one doesn't replace" {
   tab = open_puzzle(1)
   for (detours, earned, kept) in [(2, 1, 1), (0, 3, 3), (1, 2, 3)] {
-    for minimum in 1..=detours { rule(tab, "Set the minimum to {minimum}") }
+    if detours == 1 { rule(tab, "Set the minimum to 1") }
+    if detours == 2 { play(tab, [:close(:bears), :reopen(:bears)]) }
     rule(tab, "Close Sharks")
     expect tab.count(css("dialog .earned")) == earned and stars_on_link(tab, 1) == kept
     tab.click("Play again")

@@ -71,6 +71,23 @@ pub fn Round.outcome(self) -> read Gym {
   @counts[@counts.size - 1].gym
 }
 
+pub fn Round.sets_minimum(self) -> Bool { @counts[0].cause is :ruled(:set_minimum(_)) }
+
+// Whether each corner that dissolved in this round was under this minimum too.
+pub fn Round.would_stand_at(self, minimum: Minimum) -> Bool {
+  claim result == every i in 1..@counts.size {
+    if @counts[i].cause is :dissolved(mascot) { @counts[i - 1].gym.crowd(mascot) < minimum }
+  }
+
+  for i in 1..@counts.size {
+    if @counts[i].cause is :dissolved(mascot) and @counts[i - 1].gym.crowd(mascot) >= minimum {
+      return false
+    }
+  }
+
+  true
+}
+
 // The rules leave no choice: rounds that begin alike are alike at every count.
 pub proof fn alike_rounds_go_alike(one: Round, other: Round) {
   require is_alike(one.counts[0].gym, other.counts[0].gym)

@@ -1,4 +1,5 @@
-// One attempt at a puzzle: the opening count, and a round for each ruling since.
+// One attempt at a puzzle: the opening count, and a round for each ruling since. A run of
+// changes to the minimum is kept as if the chair had gone straight to its last number.
 import ./counts { Count, Round, Ruling, is_fair_recount, is_settled }
 import ./gym { Gym, everyone_is_counted_once }
 import ./puzzle { Puzzle, is_opening_gym, keeps_to_ballot }
@@ -110,13 +111,16 @@ pub fn Meeting.is_won(self) -> Bool {
   @gym().is_led_by(@puzzle.underdog)
 }
 
+// The last ruling changed the minimum, so another change would be part of the same run.
+pub fn Meeting.is_in_run(self) -> Bool { @rounds[@rounds.size - 1].sets_minimum() }
+
 // Returns false, and costs nothing, if the ruling is out of order.
 pub fn Meeting.rule(edit self, ruling: Ruling) -> ignorable Bool {
   claim result == old @allows(ruling)
   claim result == not is_out_of_order(@puzzle, old @gym(), ruling)
   claim if not result { identical(self, old self) }
   claim identical(@puzzle, old @puzzle)
-  claim if result {
+  claim if result and not (ruling is :set_minimum(_) and old @is_in_run()) {
     @rulings_made() == old @rulings_made() + 1
       and identical(@rounds[..@rounds.size - 1], (old @rounds)[..])
       and @rounds[@rounds.size - 1].counts[0].cause == :ruled(ruling)
@@ -126,6 +130,16 @@ pub fn Meeting.rule(edit self, ruling: Ruling) -> ignorable Bool {
   claim if ruling is :close(mascot) and @puzzle.principals_pick == mascot { not result }
 
   if not @allows(ruling) { return false }
+
+  if ruling is :set_minimum(minimum) {
+    // The new number takes the place of the run's earlier ones. But one stays if it dissolved a
+    // corner that this would have spared, since no one ruling does both, and par relies on that.
+    while @is_in_run() and @rounds[@rounds.size - 1].would_stand_at(minimum) {
+      @rounds.truncate(@rounds.size - 1)
+    }
+
+    if @gym().minimum == minimum { return true }
+  }
 
   round = round_of(ruling, @gym())
   proof rulings_keep_to_puzzle(
@@ -138,10 +152,20 @@ pub fn Meeting.rule(edit self, ruling: Ruling) -> ignorable Bool {
   true
 }
 
-// Takes back the last ruling, if there is one, with everything that it set off.
+// Takes back the last ruling, if there is one, or the whole of a run, with everything that it set
+// off.
 pub fn Meeting.undo(edit self) {
-  claim identical(@rounds[..], (old @rounds)[..max(1, old @rounds.size - 1)])
+  claim @rounds.size <= old @rounds.size and identical(@rounds[..], (old @rounds)[..@rounds.size])
   claim identical(@puzzle, old @puzzle)
+  claim if old @is_in_run() {
+    not @is_in_run() and every round in (old @rounds)[@rounds.size..] { round.sets_minimum() }
+  } else {
+    @rounds.size == max(1, old @rounds.size - 1)
+  }
 
-  if @rounds.size > 1 { @rounds.truncate(@rounds.size - 1) }
+  if @is_in_run() {
+    while @is_in_run() { @rounds.truncate(@rounds.size - 1) }
+  } else if @rounds.size > 1 {
+    @rounds.truncate(@rounds.size - 1)
+  }
 }

@@ -1,6 +1,7 @@
 import ../puzzles/agenda { puzzles }
+import ./gym { Minimum }
 import ./helpers { Sketch, small_puzzle }
-import ./model { Position }
+import ./model { Milestone, Position }
 import ./rulings { choices }
 
 // The crowds of the Bears, the Sharks, the Snails and the Tigers.
@@ -81,16 +82,14 @@ fn expect_to_match_model(puzzle: Puzzle) {
     // Old hints and schools depend on the order.
     if not puzzle.allows_merging { expect offered == fair }
 
-    var trial = meeting
     for ruling in model.fair_rulings(puzzle, position) {
+      var trial = meeting
       expected = model.after(puzzle, position, ruling)
       expect trial.rule(ruling) and position_of(trial) == expected
       if not reached.has(expected) {
         reached.add(expected)
         waiting.push((trial, expected))
       }
-
-      trial.undo()
     }
   }
 }
@@ -113,4 +112,70 @@ test "each numbered puzzle matches the model, wherever it can be taken" {
 test "any small puzzle matches the model, wherever it can be taken" (sketch: Sketch) {
   set_time_limit(120s)
   expect_to_match_model(sketch.puzzle())
+}
+
+type Choice = Int where 0 <= it < 32
+type Press = minimum(Minimum) | any_ruling(Choice) | undo
+
+fn expect_to_count_as_model(puzzle: Puzzle, presses: [Press]) {
+  var meeting = Meeting(puzzle)
+  var history: List<Milestone> = [Milestone { position: model.opening(puzzle) }]
+  for press in presses {
+    fair = model.fair_rulings(puzzle, history[history.size - 1].position)
+    ruling: Ruling? = match press {
+      :minimum(minimum) => :set_minimum(minimum)
+      :any_ruling(choice) => fair.get(choice % max(1, fair.size))
+      :undo => none
+    }
+
+    if ruling is some(made) {
+      expect meeting.rule(made) == fair.has(made)
+      if fair.has(made) { model.press(puzzle, edit history, made) }
+    } else {
+      meeting.undo()
+      history.truncate(max(1, history.size - 1))
+    }
+
+    expected = history[history.size - 1]
+    expect position_of(meeting) == expected.position and meeting.rulings_made() == expected.made
+  }
+}
+
+test "runs are counted and undone as in the model, in any small puzzle" (
+  sketch: Sketch,
+  presses: List<Press>,
+) {
+  expect_to_count_as_model(sketch.puzzle(), presses)
+}
+
+test "every run of three is counted and undone as in the model, in each numbered puzzle" {
+  set_time_limit(120s)
+  puzzle = puzzles[each(0..puzzles.size)]
+  for a in 1..=12 {
+    for b in 1..=12 {
+      for c in 1..=12 {
+        expect_to_count_as_model(puzzle, [:minimum(a), :minimum(b), :minimum(c), :undo])
+      }
+    }
+  }
+}
+
+test "raising the minimum in steps is the same as going straight, unless a step wins first" (
+  sketch: Sketch,
+  earlier: List<Choice>,
+  steps: List<Minimum>,
+) {
+  var start = Meeting(sketch.puzzle())
+  for choice in earlier {
+    if choices(start.puzzle, start.gym()).get(choice) is some(ruling) { start.rule(ruling) }
+  }
+
+  var stepped = copy start
+  for step in steps.sorted() {
+    if step <= stepped.gym().minimum or stepped.is_won() { continue }
+
+    var straight = copy start
+    expect straight.rule(:set_minimum(step)) and stepped.rule(:set_minimum(step))
+    expect stepped == straight
+  }
 }

@@ -115,6 +115,22 @@ pub fn after(puzzle: Puzzle, position: Position, ruling: Ruling) -> Position {
   settled(puzzle, next)
 }
 
+// Where things stand after the opening, one ruling or a whole run. Undo drops the last of these.
+pub data Milestone { position: Position, made: Int = 0, is_run: Bool = false }
+
+pub fn press(puzzle: Puzzle, edit history: List<Milestone>, ruling: Ruling) {
+  last = copy history[history.size - 1]
+  position = after(puzzle, last.position, ruling)
+  is_run = ruling is :set_minimum(_)
+  if is_run and last.is_run { history.truncate(history.size - 1) }
+
+  start = copy history[history.size - 1]
+  if is_run and position == start.position { return }
+
+  cost = if position == after(puzzle, start.position, ruling) { 1 } else { 2 }
+  history.push(Milestone { position, made: start.made + cost, is_run })
+}
+
 // Every plan that wins in the fewest rulings, or no plans if the underdog can't win.
 pub fn all_shortest_plans(puzzle: Puzzle, start: Position) -> List<List<Ruling>> {
   var passed = Set<Position>()

@@ -2,11 +2,8 @@
 import icons { Icon }
 
 import ../game { game }
-import ../minutes { minutes_of }
 
 pub view Announcer(game: game, on.show_result) {
-  live latest = minutes_of(game.counts).last() else panic("a meeting has its opening count")
-
   <div class="announcer">
     <Icon name={icons.megaphone}/>
     <p role="status">
@@ -21,8 +18,8 @@ pub view Announcer(game: game, on.show_result) {
         <b>"Psst."</b>
         " {hint.advice}"
       } else {
-        <b>{@latest.event}</b>
-        " {@latest.effect}"
+        <b>{game.news.event}</b>
+        " {game.news.effect}"
       }
     </p>
     if game.is_won {

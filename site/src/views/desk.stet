@@ -22,7 +22,7 @@ pub view Desk(game: game) {
   </div>
 }
 
-// Any minimum is one press away, since a slider or a stepper would make a ruling at each notch.
+// Any minimum is one press away, since a slider or a stepper would set off a count at each notch.
 view MinimumPicker(game: game) {
   <div class="minimums" role="group" aria-label="Minimum">
     <b>"Minimum"</b>

@@ -28,7 +28,8 @@ view Rules() {
   <ul>
     <Rule icon={icons.gavel} title="You make rulings.">
       "Close a corner, reopen one, or change the minimum. Win in the fewest possible for three "
-      "stars, or in one more for two. Undo is free."
+      "stars, or in one more for two. Undo is free. Changes to the minimum in a row count as one "
+      "ruling, or as two if they dissolve a corner that the last number alone would have spared."
     </Rule>
     <Rule icon={icons.list_ordered} title="Students go by their lists.">
       "Each stands in the highest-ranked corner that’s open. If none is, they sit on the bleachers."
