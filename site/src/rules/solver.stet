@@ -14,7 +14,10 @@ import ./rulings { choices, is_carried_out, is_elected, is_out_of_order, is_roun
 
 part proofs/solver
 
-data Attempt { gym: Gym, plan: List<Ruling> }
+// `from` says which of the search's starts the plan is for.
+pub data Route { from: Int, plan: List<Ruling> }
+
+data Attempt { gym: Gym, from: Int, plan: List<Ruling> }
 
 // These decide everything else about a gym. The lists are sorted, so that alike gyms have one key.
 data Key { open: List<Mascot>, pairs: List<Pair>, minimum: Int }
@@ -62,18 +65,46 @@ pub fn shortest_plan(puzzle: Puzzle, start: Gym, limit: Int? = none) -> List<Rul
   claim if result is none and limit is none { is_hopeless(puzzle, start) }
   claim if result is none and limit is some(most) { needs_at_least(puzzle, start, most + 1) }
 
-  if start.is_led_by(puzzle.underdog) { return [] }
+  shortest_route(puzzle, [start], limit)?.plan
+}
 
-  var seen = Set.of([key_of(start)])
+// The same, for a chair who may start from any of these gyms. In a tie, it's the earliest of them.
+pub fn shortest_route(puzzle: Puzzle, starts: [Gym], limit: Int?) -> Route? {
+  proved require starts.size > 0 and every gym in starts {
+    keeps_to_ballot(puzzle, gym) and identical(gym.roll, starts[0].roll)
+  }
+
+  claim if result is some(route) {
+    0 <= route.from < starts.size
+      and wins(puzzle, starts[route.from], route.plan)
+      and route.plan.is_empty() == is_elected(puzzle, starts[route.from])
+  }
+
+  claim every gym in starts {
+    if result is some(route) {
+      needs_at_least(puzzle, gym, route.plan.size)
+    } else if limit is some(most) {
+      needs_at_least(puzzle, gym, most + 1)
+    } else {
+      is_hopeless(puzzle, gym)
+    }
+  }
+
+  if starts.find_where(gym => gym.is_led_by(puzzle.underdog)) is some(from) {
+    return Route { from, plan: [] }
+  }
+
+  spec start = starts[0]
+  var seen = Set.of(starts.map(key_of))
 
   // Many rulings begin the same round, which only has to be counted once.
   var begun = Set<Key>()
 
   // These are in the order that they were found, and those from `next` on have yet to be followed.
-  var attempts: List<Attempt> = [Attempt { gym: start, plan: [] }]
+  var attempts = List.filled_by(starts.size, from => Attempt { gym: starts[from], from, plan: [] })
   var next = 0
   while next < attempts.size {
-    invariant are_sound(puzzle, start, attempts) and are_seen(attempts, seen)
+    invariant are_sound(puzzle, starts, attempts) and are_seen(attempts, seen)
     invariant are_settled(start, attempts, begun)
     invariant next == attempts.size or are_in_order(attempts, attempts[next].plan.size + 1)
 
@@ -82,13 +113,13 @@ pub fn shortest_plan(puzzle: Puzzle, start: Gym, limit: Int? = none) -> List<Rul
 
     attempt = attempts[next]
     spec depth = attempt.plan.size + 1
-    proof no_shorter_plan_wins(puzzle, start, attempts, next)
+    proof no_shorter_plan_wins(puzzle, starts, attempts, next)
     if limit is some(most) and attempt.plan.size >= most { return none }
 
     rulings = choices(puzzle, attempt.gym)
     current = key_of(attempt.gym)
     for tried, ruling in rulings {
-      invariant are_sound(puzzle, start, attempts) and are_seen(attempts, seen)
+      invariant are_sound(puzzle, starts, attempts) and are_seen(attempts, seen)
       invariant are_settled(start, attempts, begun) and are_in_order(attempts, depth)
       invariant every earlier in rulings[..tried] { is_tried(puzzle, attempts, attempt, earlier) }
 
@@ -101,21 +132,21 @@ pub fn shortest_plan(puzzle: Puzzle, start: Gym, limit: Int? = none) -> List<Rul
       begun.add(beginning)
       round = round_of(ruling, attempt.gym)
       gym = round.outcome()
-      proof one_step_on(puzzle, start, attempt, ruling, round)
+      proof one_step_on(puzzle, starts, attempt, ruling, round)
       key = key_of(gym)
       if seen.has(key) {
-        proof seen_is_reached(puzzle, start, attempts, seen, key, gym, depth)
+        proof seen_is_reached(puzzle, starts, attempts, seen, key, gym, depth)
         proof outcome_settles_ruling(puzzle, attempts, attempt, ruling, round)
         proof outcome_settles_key(start, attempts, beginning, round)
         continue
       }
 
       plan = attempt.plan + [ruling]
-      if gym.is_led_by(puzzle.underdog) { return plan }
+      if gym.is_led_by(puzzle.underdog) { return Route { from: attempt.from, plan } }
 
       spec (earlier_attempts, earlier_seen) = (attempts, seen)
       seen.add(key)
-      attempts.push(Attempt { gym, plan })
+      attempts.push(Attempt { gym, from: attempt.from, plan })
       proof keys_stay_settled(start, earlier_attempts, attempts)
       prove is_alike(attempts[attempts.size - 1].gym, gym)
       proof outcome_settles_ruling(puzzle, attempts, attempt, ruling, round)
@@ -126,7 +157,7 @@ pub fn shortest_plan(puzzle: Puzzle, start: Gym, limit: Int? = none) -> List<Rul
     next += 1
   }
 
-  proof no_shorter_plan_wins(puzzle, start, attempts, next)
+  proof no_shorter_plan_wins(puzzle, starts, attempts, next)
   none
 }
 

@@ -60,3 +60,22 @@ test "a limit leaves a plan that's within it as it was, and gives none otherwise
     expect opening_plan(sketch.puzzle(), limit: limit) == if is_within { plan } else { none }
   }
 }
+
+test "from several starts, the route is from the earliest that has a shortest plan" (
+  sketch: Sketch,
+) {
+  puzzle = sketch.puzzle()
+  meeting = Meeting(puzzle)
+  starts = choices(puzzle, meeting.gym())
+      .map(ruling => copy round_of(ruling, meeting.gym()).outcome())
+    + [meeting.gym()]
+  var best: Route? = none
+  for from, start in starts {
+    plan = shortest_plan(puzzle, start) else continue
+    if best is some(route) and route.plan.size <= plan.size { continue }
+
+    best = Route { from, plan }
+  }
+
+  expect shortest_route(puzzle, starts, none) == best
+}

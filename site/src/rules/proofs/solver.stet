@@ -9,14 +9,16 @@ spec fn is_key_of(key: Key, gym: Gym) -> Bool {
 }
 
 // Each attempt's plan leads to its gym, where the underdog hasn't won.
-spec fn are_sound(puzzle: Puzzle, start: Gym, attempts: [Attempt]) -> Bool {
-  is_reached(attempts, start, 0) and every attempt in attempts { is_sound(puzzle, start, attempt) }
+spec fn are_sound(puzzle: Puzzle, starts: [Gym], attempts: [Attempt]) -> Bool {
+  every start in starts { is_reached(attempts, start, 0) }
+    and every attempt in attempts { is_sound(puzzle, starts, attempt) }
 }
 
-spec fn is_sound(puzzle: Puzzle, start: Gym, attempt: Attempt) -> Bool {
-  leads_to(puzzle, start, attempt.plan, attempt.gym)
+spec fn is_sound(puzzle: Puzzle, starts: [Gym], attempt: Attempt) -> Bool {
+  0 <= attempt.from < starts.size
+    and leads_to(puzzle, starts[attempt.from], attempt.plan, attempt.gym)
     and not is_elected(puzzle, attempt.gym)
-    and identical(attempt.gym.roll, start.roll)
+    and identical(attempt.gym.roll, starts[0].roll)
     and keeps_to_ballot(puzzle, attempt.gym)
 }
 
@@ -65,29 +67,35 @@ spec fn are_followed(puzzle: Puzzle, attempts: [Attempt], next: Int) -> Bool {
   }
 }
 
-proof fn one_step_on(puzzle: Puzzle, start: Gym, attempt: Attempt, ruling: Ruling, round: Round) {
-  require is_sound(puzzle, start, attempt)
+proof fn one_step_on(
+  puzzle: Puzzle,
+  starts: [Gym],
+  attempt: Attempt,
+  ruling: Ruling,
+  round: Round,
+) {
+  require is_sound(puzzle, starts, attempt)
   require not is_out_of_order(puzzle, attempt.gym, ruling)
   require is_round_of(ruling, attempt.gym, round)
 
-  claim leads_to(puzzle, start, attempt.plan + [ruling], round.outcome())
-  claim identical(round.outcome().roll, start.roll) and keeps_to_ballot(puzzle, round.outcome())
+  claim leads_to(puzzle, starts[attempt.from], attempt.plan + [ruling], round.outcome())
+  claim identical(round.outcome().roll, starts[0].roll) and keeps_to_ballot(puzzle, round.outcome())
 
   prove is_step(puzzle, attempt.gym, ruling, round.outcome())
 }
 
 proof fn seen_is_reached(
   puzzle: Puzzle,
-  start: Gym,
+  starts: [Gym],
   attempts: [Attempt],
   seen: Set<Key>,
   key: Key,
   gym: Gym,
   depth: Int,
 ) {
-  require are_sound(puzzle, start, attempts) and are_in_order(attempts, depth)
+  require are_sound(puzzle, starts, attempts) and are_in_order(attempts, depth)
   require are_seen(attempts, seen) and seen.has(key)
-  require is_key_of(key, gym) and identical(gym.roll, start.roll)
+  require is_key_of(key, gym) and starts.size > 0 and identical(gym.roll, starts[0].roll)
 
   claim is_reached(attempts, gym, depth)
 }
@@ -190,12 +198,27 @@ proof fn every_short_plan_is_reached(
   }
 }
 
-proof fn no_shorter_plan_wins(puzzle: Puzzle, start: Gym, attempts: [Attempt], next: Int) {
-  require are_sound(puzzle, start, attempts) and are_followed(puzzle, attempts, next)
+proof fn no_shorter_plan_wins(puzzle: Puzzle, starts: [Gym], attempts: [Attempt], next: Int) {
+  require are_sound(puzzle, starts, attempts) and are_followed(puzzle, attempts, next)
 
-  claim every plan: List<Ruling> {
+  claim every start in starts { has_no_searched_win(puzzle, start, attempts, next) }
+
+  prove every start in starts { has_no_searched_win(puzzle, start, attempts, next) } by {
+    no_shorter_plan_wins_from(puzzle, start, attempts, next)
+  }
+}
+
+spec fn has_no_searched_win(puzzle: Puzzle, start: Gym, attempts: [Attempt], next: Int) -> Bool {
+  every plan: List<Ruling> {
     if is_searched_to(attempts, next, plan.size) { not wins(puzzle, start, plan) }
   }
+}
+
+proof fn no_shorter_plan_wins_from(puzzle: Puzzle, start: Gym, attempts: [Attempt], next: Int) {
+  require is_reached(attempts, start, 0) and are_followed(puzzle, attempts, next)
+  require every attempt in attempts { not is_elected(puzzle, attempt.gym) }
+
+  claim has_no_searched_win(puzzle, start, attempts, next)
 
   prove every plan: List<Ruling> {
     every end: Gym {
