@@ -1,15 +1,28 @@
 // Advice for a chair who is stuck.
 import ./minutes { ruling_words }
 import ./rules/counts { Ruling }
+import ./rules/finish { Finish, cheapest_finish, is_cheapest_finish }
 import ./rules/meeting { Meeting }
 import ./rules/plans { is_hopeless, is_shortest_plan }
-import ./rules/solver { shortest_plan }
 
 pub data Hint { ruling: Ruling?, advice: Text }
 
-// Suggests the first ruling of a shortest way to win from where the meeting stands.
+const dead_end = Hint { ruling: none, advice: "It’s time to undo." }
+
+// Suggests the next press on the way to winning with the fewest rulings made.
 pub fn hint_for(meeting: Meeting) -> Hint {
   claim if result.ruling is some(suggested) {
+    any best: Finish {
+      is_cheapest_finish(meeting, best)
+        and if best.footing.minimum == meeting.gym().minimum {
+          best.plan.first() == suggested
+        } else {
+          suggested == :set_minimum(best.footing.minimum)
+        }
+    }
+  }
+
+  claim if result.ruling is some(suggested) and not meeting.is_in_run() {
     any plan: List<Ruling> {
       is_shortest_plan(meeting.puzzle, meeting.gym(), plan) and plan.first() == suggested
     }
@@ -20,14 +33,20 @@ pub fn hint_for(meeting: Meeting) -> Hint {
     meeting.is_won() or is_hopeless(meeting.puzzle, meeting.gym())
   }
 
-  plan = shortest_plan(meeting.puzzle, meeting.gym()) else []
-  ruling = plan.first() else return Hint { ruling: none, advice: "It’s time to undo." }
+  finish = cheapest_finish(meeting) else return dead_end
+  var presses = List<Ruling>()
+  if finish.footing.minimum != meeting.gym().minimum {
+    presses.push(:set_minimum(finish.footing.minimum))
+  }
+
+  presses.extend(finish.plan)
+  ruling = presses.first() else return dead_end
 
   var advice = "You could {ruling_words(ruling)}. "
   advice.add(
-    if plan.size == 1 { "That wins." } else { "You’d need {plan.size - 1} more after that." }
+    if presses.size == 1 { "That wins." } else { "You’d need {presses.size - 1} more after that." }
   )
-  if meeting.rulings_made() + plan.size > meeting.puzzle.par {
+  if finish.total() > meeting.puzzle.par {
     advice.add(" For three stars, you’ll have to undo first.")
   }
 

@@ -2,8 +2,11 @@ import test_tabs { css }
 
 import ./playing { announcement, merge, open_puzzle, rule, take_hint, wait_for_count }
 import ./puzzles/agenda { puzzles }
-import ./rules/helpers { small_puzzle }
-import ./rules/puzzle { Clique }
+import ./puzzles/schools { school }
+import ./rules/gym { Minimum }
+import ./rules/helpers { Sketch, small_puzzle }
+import ./rules/model { Milestone }
+import ./rules/puzzle { Clique, Puzzle }
 
 with test_tabs
 
@@ -72,6 +75,9 @@ test "a hint counts the rulings that are left, and warns just when three stars a
   var meeting = Meeting(puzzles[9])
   expect hint_for(meeting).advice == "You could close the Bears. You’d need 4 more after that."
   meeting.rule(:set_minimum(2))
+  expect hint_for(meeting).advice == "You could set the minimum to 3. You’d need 5 more after that."
+  meeting.rule(:close(:bears))
+  meeting.rule(:reopen(:bears))
   expect hint_for(meeting).advice
     == "You could close the Bears. You’d need 4 more after that."
       + " For three stars, you’ll have to undo first."
@@ -81,4 +87,87 @@ test "where nothing can win, the hint points at no ruling" {
   var puzzle = small_puzzle()
   puzzle.cliques.push(Clique("Staff", 14, [:tigers]))
   expect hint_for(Meeting(puzzle)) == Hint { ruling: none, advice: "It’s time to undo." }
+}
+
+test "a hint doesn't end a run, and goes on with it for three stars" {
+  tab = open_puzzle(2)
+  rule(tab, "Set the minimum to 4")
+  tab.click("Hint")
+  expect announcement(tab) == "Psst. You could set the minimum to 8. That wins."
+  rule(tab, css(".hinted"))
+  expect tab.count(css("dialog .earned")) == 3
+}
+
+test "a hint puts the minimum back first, if that saves a ruling" {
+  tab = open_puzzle(1)
+  rule(tab, "Set the minimum to 1")
+  tab.click("Hint")
+  expect announcement(tab) == "Psst. You could set the minimum to 3. You’d need 1 more after that."
+  for _ in 0..2 { take_hint(tab) }
+  expect tab.count(css("dialog .earned")) == 3
+}
+
+// The fewest rulings that the model can end on, after up to two more presses of the minimum.
+fn fewest_by_model(puzzle: Puzzle, history: List<Milestone>) -> Int? {
+  var histories = Set.of([history])
+  for _ in 0..2 {
+    for earlier in copy histories {
+      for ruling in model.fair_rulings(puzzle, earlier[earlier.size - 1].position) {
+        if ruling is not :set_minimum(_) { continue }
+
+        var later = earlier
+        model.press(puzzle, edit later, ruling)
+        histories.add(later)
+      }
+    }
+  }
+
+  var totals = List<Int>()
+  for milestones in histories {
+    last = milestones[milestones.size - 1]
+    if model.all_shortest_plans(puzzle, last.position).first() is some(plan) {
+      totals.push(last.made + plan.size)
+    }
+  }
+
+  totals.min()
+}
+
+fn expect_best_hints(puzzle: Puzzle, run: [Minimum]) {
+  var meeting = Meeting(puzzle)
+  var history: List<Milestone> = [Milestone { position: model.opening(puzzle) }]
+  for minimum in run {
+    if meeting.rule(:set_minimum(minimum)) {
+      model.press(puzzle, edit history, :set_minimum(minimum))
+    }
+  }
+
+  fewest = fewest_by_model(puzzle, history) else {
+    expect hint_for(meeting).ruling is none
+    return
+  }
+
+  var advice = List<Text>()
+  while not meeting.is_won() {
+    hint = hint_for(meeting)
+    expect hint.ruling is some(ruling) and meeting.rule(ruling)
+    advice.push(hint.advice)
+  }
+
+  expect meeting.rulings_made() == fewest
+  for left, words in advice.reversed() {
+    expect words.contains(if left == 0 { "That wins." } else { "need {left} more" })
+    expect words.contains("undo") == (fewest > puzzle.par)
+  }
+}
+
+test "from within a run, hints count down to a win in the model's fewest rulings" {
+  set_time_limit(120s)
+  runs: List<List<Minimum>> = [[1], [5], [7, 1], [12], [12, 3]]
+  expect_best_hints(each(puzzles[..11].list() + [school(7)]), each(runs))
+}
+
+test "so they do in any small puzzle" (sketch: Sketch, run: List<Minimum>) {
+  set_time_limit(120s)
+  expect_best_hints(Puzzle { ..sketch.puzzle(), par: 2 }, run)
 }
