@@ -18,6 +18,9 @@ const slowSchool = "/?merger=19936";
 const slowHints = [
   ["/?merger=467", "Close Tigers", "Merge Wolves", "Dragons host Wolves", "Close Bears", "Set the minimum to 11"],
   ["/?puzzle=14", "Close Socks", "Close Wolves"],
+  // These end in runs that could be cheaper, where a hint takes two searches.
+  ["/?merger=467", "Close Tigers", "Merge Wolves", "Dragons host Wolves", "Close Bears", "Set the minimum to 12", "Set the minimum to 1"],
+  ["/?puzzle=14", "Close Socks", "Close Wolves", "Set the minimum to 1"],
 ];
 
 const types = { ".html": "text/html", ".js": "text/javascript", ".css": "text/css", ".svg": "image/svg+xml" };
