@@ -33,6 +33,8 @@ pub fn hint_for(meeting: Meeting) -> Hint {
     meeting.is_won() or is_hopeless(meeting.puzzle, meeting.gym())
   }
 
+  if meeting.is_won() { return dead_end }
+
   finish = cheapest_finish(meeting) else return dead_end
   var presses = List<Ruling>()
   if finish.footing.minimum != meeting.gym().minimum {

@@ -1,6 +1,8 @@
 // How the gym settles: corners that are too small dissolve one at a time, with a recount after
 // each.
-import ./gym { Gym, Minimum, alike_gyms_place_alike, has_shut, is_alike, is_smallest }
+import ./gym {
+  Gym, Minimum, alike_gyms_place_alike, has_same_corners, has_shut, is_alike, is_smallest,
+}
 import ./mascots { Mascot }
 import ./pairs { Pair }
 
@@ -37,9 +39,10 @@ pub type Round { pub readonly counts: List<Count> }
   claim every i in 1..@counts.size { is_fair_recount(@counts[i - 1].gym, @counts[i]) }
   claim is_settled(@counts[@counts.size - 1].gym)
 
-  // Dissolving never changes a student, opens a corner or makes a pair.
+  // Dissolving never changes a student or the minimum, opens a corner or makes a pair.
   claim every count in @counts {
     identical(count.gym.roll, @counts[0].gym.roll)
+      and count.gym.minimum == @counts[0].gym.minimum
       and every mascot in count.gym.open { @counts[0].gym.open.has(mascot) }
       and every pair in count.gym.pairs { @counts[0].gym.pairs.has(pair) }
   }
@@ -95,37 +98,49 @@ pub proof fn alike_rounds_go_alike(one: Round, other: Round) {
   claim one.counts.size == other.counts.size
   claim every i in 0..one.counts.size { is_alike(one.counts[i].gym, other.counts[i].gym) }
 
-  shared = min(one.counts.size, other.counts.size)
-  prove every i in 0..shared { is_alike(one.counts[i].gym, other.counts[i].gym) } by {
-    alike_at(one, other, i)
+  alike_rounds_end_alike(one, 0, other)
+}
+
+// The same holds if the other round begins like this one's count at `from`.
+pub proof fn alike_rounds_end_alike(one: Round, from: Int, other: Round) {
+  require 0 <= from < one.counts.size and is_alike(one.counts[from].gym, other.counts[0].gym)
+
+  claim one.counts.size == from + other.counts.size
+  claim every i in 0..other.counts.size { is_alike(one.counts[from + i].gym, other.counts[i].gym) }
+
+  shared = min(one.counts.size - from, other.counts.size)
+  prove every i in 0..shared { is_alike(one.counts[from + i].gym, other.counts[i].gym) } by {
+    alike_at(one, from, other, i)
   }
 
-  (last, other_last) = (one.counts[shared - 1].gym, other.counts[shared - 1].gym)
+  (last, other_last) = (one.counts[from + shared - 1].gym, other.counts[shared - 1].gym)
   alike_gyms_place_alike(last, other_last)
 
   // Where one round ends the other has settled too, and so has no further recount.
   prove is_settled(last) and is_settled(other_last)
-  if one.counts.size > shared { prove is_fair_recount(last, one.counts[shared]) }
+  if one.counts.size > from + shared { prove is_fair_recount(last, one.counts[from + shared]) }
   if other.counts.size > shared { prove is_fair_recount(other_last, other.counts[shared]) }
 }
 
-proof fn alike_at(one: Round, other: Round, i: Int) {
-  require is_alike(one.counts[0].gym, other.counts[0].gym)
-  require 0 <= i < min(one.counts.size, other.counts.size)
+proof fn alike_at(one: Round, from: Int, other: Round, i: Int) {
+  require 0 <= from and 0 <= i < min(one.counts.size - from, other.counts.size)
+  require is_alike(one.counts[from].gym, other.counts[0].gym)
 
-  claim is_alike(one.counts[i].gym, other.counts[i].gym)
+  claim is_alike(one.counts[from + i].gym, other.counts[i].gym)
 
   if i > 0 {
-    alike_at(one, other, i - 1)
-    alike_recounts(one.counts[i - 1].gym, one.counts[i], other.counts[i - 1].gym, other.counts[i])
+    alike_at(one, from, other, i - 1)
+    at = from + i
+    alike_recounts(one.counts[at - 1].gym, one.counts[at], other.counts[i - 1].gym, other.counts[i])
   }
 }
 
-proof fn alike_recounts(one: Gym, after_one: Count, other: Gym, after_other: Count) {
-  require is_alike(one, other)
+pub proof fn alike_recounts(one: Gym, after_one: Count, other: Gym, after_other: Count) {
+  require has_same_corners(one, other)
   require is_fair_recount(one, after_one) and is_fair_recount(other, after_other)
 
-  claim is_alike(after_one.gym, after_other.gym)
+  claim has_same_corners(after_one.gym, after_other.gym)
+  claim if is_alike(one, other) { is_alike(after_one.gym, after_other.gym) }
 
   alike_gyms_place_alike(one, other)
 }

@@ -159,18 +159,21 @@ pub proof fn followers_stand_with_friends(gym: Gym) {
   }
 }
 
-// The two gyms have the same students, minimum, open corners and pairs, though they may list those
-// in different orders.
 pub spec fn is_alike(one: Gym, other: Gym) -> Bool {
+  one.minimum == other.minimum and has_same_corners(one, other)
+}
+
+// The two gyms have the same students, open corners and pairs, though they may list those in
+// different orders.
+pub spec fn has_same_corners(one: Gym, other: Gym) -> Bool {
   identical(one.roll, other.roll)
-    and one.minimum == other.minimum
     and every mascot: Mascot { one.open.has(mascot) == other.open.has(mascot) }
     and every pair: Pair { one.pairs.has(pair) == other.pairs.has(pair) }
 }
 
 // Where people stand depends on which corners are open or merged, and not on how that came about.
 pub proof fn alike_gyms_place_alike(one: Gym, other: Gym) {
-  require is_alike(one, other)
+  require has_same_corners(one, other)
 
   claim identical(one.places, other.places)
   claim every mascot: Mascot {

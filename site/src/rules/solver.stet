@@ -80,6 +80,7 @@ pub fn shortest_route(puzzle: Puzzle, starts: [Gym], limit: Int?) -> Route? {
       and route.plan.is_empty() == is_elected(puzzle, starts[route.from])
   }
 
+  claim if result is some(route) and limit is some(most) { route.plan.size <= max(0, most) }
   claim every gym in starts {
     if result is some(route) {
       needs_at_least(puzzle, gym, route.plan.size)
