@@ -56,7 +56,7 @@ The brief left these open, so they're this page's choices.
 - A corner that has dissolved stays shut until it's reopened, even if the minimum comes down.
 - The underdog wins once nothing is left to dissolve and its corner is bigger than each of the others.
   A tie isn't enough, and the bleachers count for nobody. The vote then takes no more rulings.
-- The minimum is from 1 to 12, and changing it by any amount is one ruling.
+- The minimum is from 1 to 12, and changing it by any amount is one ruling. So is a run of changes.
 - A friend may be a follower too, but friends never form a ring.
 - Some puzzles have a principal's pick, which the chair can't close, though it can dissolve.
 
@@ -92,7 +92,7 @@ without it. Puzzles 1 to 10 and `/?school=N` offer none.
   be reopened, alone.
 - A guest can't be closed. Its button is Split, one ruling that gives it its own corner back, where
   the minimum applies as usual.
-- Par is the true fewest rulings, and a hint begins a shortest win, counting merges and splits
+- Par is the true fewest rulings, and a hint begins a win in the fewest, counting merges and splits
   wherever they're allowed.
 
 ## What's proved
@@ -121,13 +121,20 @@ These hold for any students, any lists and any rulings.
   recount or one ruling on from the last, and it has as many rulings as were made.
 - A shut mascot counts as dissolved just when it has dissolved and hasn't been closed since, whether
   alone or with its host.
-- Undo takes back exactly the last ruling and what it set off.
+- However a run is counted, each press leaves the gym just as that one change would from where it
+  stood. It never removes or alters a closing, a reopening, a merge or a split.
+- Once a run has begun, raising the minimum never adds a ruling. A run that counts as one stays at one,
+  or drops to none if it's back at its first number, unless the new number would have spared a corner
+  that it dissolved. Then it's two. Any ruling that doesn't go on with a run adds exactly one.
+- Undo takes back exactly the last ruling, or the whole of a run, and what it set off.
 - The migrations between two counts list each pair of places that anyone moved between, once, with
   the right number and the biggest first. A forecast has the migrations of the first count at which
   the ruling would really move anyone.
 - The solver's plan wins, and no shorter plan does, counting merges and splits where they're allowed.
   It finds none only if none exists, or none within the limit that it was given.
-- A hint's ruling begins a shortest way to win, and a hint has one whenever there's still a way.
+- A hint's ruling begins a way to win, and a hint has one whenever there's still a way. Outside a run
+  it's a shortest way. In a run, no plan comes to fewer rulings in all, whether it starts at once or
+  after one free change to the minimum.
 - A made-up school can be won in its par, which is from 2 to 4, and no meeting wins it in fewer. It
   has no more students than the gym's limit. A merger school allows merging, and no meeting wins it
   in par without a merge. The other schools don't allow it.
@@ -155,6 +162,10 @@ Several of these use a plain model of the vote, rules/model.tests, which calls n
 
 - That the vote matches the model at every position that the fourteen puzzles can reach, and in
   small generated puzzles. That the table of mascots is in alphabetical order.
+- That runs cost what the model says, including one that has come to count as two, and that raising
+  the minimum in steps gives the very same meeting as going straight.
+- That following the hints from within a run ends in a win, and that two more changes to the minimum
+  couldn't have made it cheaper.
 - That each puzzle has the right par, by the solver, by the model and by separately found answers.
   What the stories say about winning is checked against all of a puzzle's shortest plans, and so is
   that the Jellyfish need two rivals merged and the Crabs need a split.
@@ -163,7 +174,8 @@ Several of these use a plain model of the vote, rules/model.tests, which calls n
   links would change, so mend the code and not the test.
 - That a school opens, and a hint comes, within two seconds. test/speed.mjs times the slowest of the
   first 100,000 merger schools, which opens in about 0.8 s, and the longest search for a hint that
-  was found in 3,000, which takes about 0.2 s. It hasn't been timed on a phone.
+  was found in 3,000, which takes about 0.2 s. In a run a hint can take two searches, and that's
+  timed too. Nothing has been timed on a phone.
 - That a school is found for the numbers that are tried, and that a full gym has spots and names.
 - That the page saves a win under the right puzzle however the player leaves, keeps wins from two
   tabs, and reads old scores.
@@ -171,8 +183,8 @@ Several of these use a plain model of the vote, rules/model.tests, which calls n
 - That a dimmed button does nothing, and that the keyboard can find out what each tooltip says. Only
   a pointer can tell which figure on the floor is which student.
 - That a merge can be picked by mouse, finger or keyboard, and backed out of.
-- That no arrow's number is on the minimum, and that a phone shows the head counts with the lists
-  and opens the chart at the win.
+- That no arrow or its number is on the minimum. That a phone shows the head counts with the lists,
+  opens the chart at the win, and fits every name in its banner from 320 pixels up.
 - All that's drawn or said: the banners, where students stand and walk, the arrows, the tables, the
   announcer, the words of a hint, the chart and the stars. Page tests read these back, and try double
   clicks, undoing in the middle of a count, resizing and random presses. One compares the banners with
@@ -184,6 +196,7 @@ Several of these use a plain model of the vote, rules/model.tests, which calls n
 |-|-|
 | rules/ | The vote, its claims and the solver. Start with roll.stet, pairs.stet, gym.stet and counts.stet |
 | rules/plans.stet, rules/proofs/ | What a winning plan and a true par are, and the lemmas behind the solver |
+| rules/runs.stet, rules/finish.stet | Why a run can be kept as one ruling, and the cheapest win from within one |
 | puzzles/ | The fourteen puzzles, and the maker of other schools |
 | layout/ | The geometry of the floor, the arrows, the walk and the chart, as plain functions |
 | game.stet, walk.stet, progress.stet, device.stet | The page's state |
