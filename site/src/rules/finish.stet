@@ -84,9 +84,6 @@ pub fn cheapest_finish(meeting: Meeting) -> Finish? {
   for minimum in 1..=highest_minimum {
     invariant footings.size == minimum and footings[0].minimum == meeting.gym().minimum
     invariant every footing in footings { is_footing_of(meeting, footing) }
-    invariant every lower: Minimum {
-      if lower < minimum { footings[lower].minimum == lower }
-    }
 
     footings.push(footing_at(meeting, minimum))
   }

@@ -176,7 +176,6 @@ pub fn Meeting.rule(edit self, ruling: Ruling) -> ignorable Bool {
     // The new number takes the place of the run's earlier ones. But one stays if it dissolved a
     // corner that this would have spared, since no one ruling does both, and par relies on that.
     while @is_in_run() and @rounds[@rounds.size - 1].would_stand_at(minimum) {
-      invariant 1 <= @rounds.size <= old @rounds.size
       invariant identical(@rounds[..], (old @rounds)[..@rounds.size])
       invariant every i in @rounds.size..old @rounds.size {
         (old @rounds)[i].sets_minimum() and (old @rounds)[i].would_stand_at(minimum)
@@ -228,13 +227,7 @@ pub fn Meeting.undo(edit self) {
   }
 
   if @is_in_run() {
-    while @is_in_run() {
-      invariant 1 <= @rounds.size <= old @rounds.size
-      invariant identical(@rounds[..], (old @rounds)[..@rounds.size])
-      invariant every i in @rounds.size..old @rounds.size { (old @rounds)[i].sets_minimum() }
-
-      @rounds.truncate(@rounds.size - 1)
-    }
+    while @is_in_run() { @rounds.truncate(@rounds.size - 1) }
   } else if @rounds.size > 1 {
     @rounds.truncate(@rounds.size - 1)
   }

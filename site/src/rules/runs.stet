@@ -57,7 +57,6 @@ pub proof fn a_step_can_be_skipped(before: Gym, step: Round, minimum: Minimum, s
     }
   } by {
     retraces_step(step, round, from, minimum, last)
-    prove is_at(round.counts[from + last].gym, step.outcome(), minimum)
   }
 }
 
@@ -73,9 +72,9 @@ proof fn retraces_step(step: Round, round: Round, from: Int, minimum: Minimum, i
   retraces_step(step, round, from, minimum, i - 1)
   (one, other) = (step.counts[i - 1].gym, round.counts[from + i - 1].gym)
   alike_gyms_place_alike(one, other)
+  prove is_fair_recount(one, step.counts[i])
 
   // The corner that the step dissolves next is short here too, so this round can't have ended.
-  prove is_fair_recount(one, step.counts[i])
   prove not is_settled(other)
   alike_recounts(one, step.counts[i], other, round.counts[from + i])
 }
@@ -87,8 +86,6 @@ pub proof fn going_straight_ends_alike(start: Gym, minimum: Minimum, stood: Gym,
 
   claim settles_as(:set_minimum(minimum), stood, straight.outcome())
 
-  prove is_at(straight.counts[0].gym, start, minimum)
-  prove reaches(straight, stood, minimum)
   prove every at in 0..straight.counts.size {
     every rest: Round {
       if is_at(straight.counts[at].gym, stood, minimum)
@@ -107,7 +104,6 @@ pub proof fn coming_back_ends_alike(start: Gym, stood: Gym) {
 
   claim settles_as(:set_minimum(start.minimum), stood, start)
 
-  prove has_same_corners(start, stood)
   prove every round: Round {
     if is_round_of(:set_minimum(start.minimum), stood, round) { round.counts.size == 1 }
   } by {
