@@ -97,7 +97,10 @@ without it. Puzzles 1 to 10 and `/?school=N` offer none.
 
 ## What's proved
 
-These hold for any students, any lists and any rulings.
+These hold for any students, any lists and any rulings. A *meeting* is one attempt at a puzzle. The gym
+is *counted* at the opening, after each ruling, and after each corner dissolves.
+
+### The vote
 
 - A meeting opens with its puzzle's minimum, and with every corner on the ballot but the closed ones.
   None has merged. Its students are the cliques' members and followers, each with the right list and
@@ -105,8 +108,13 @@ These hold for any students, any lists and any rulings.
   that isn't on the ballot.
 - Rules 1 to 3 hold at every count, with whoever chooses a guest standing in its host's corner. The
   head counts add up to the number of students, and nobody counts for a guest.
-- Rule 4 holds, with a pair as one corner under its host's name, and a tie goes to the first in the
-  table of mascots. The dissolving always ends, and leaves no corner in use under the minimum.
+- Rule 4 holds, with a pair as one corner under its host's name. A tie goes by the order of the table
+  of mascots. The dissolving always ends, and leaves no corner in use under the minimum.
+- A meeting is won exactly when nothing is left to dissolve and the underdog's corner is bigger than
+  each of the others. It's never won while the underdog is a guest.
+
+### Rulings
+
 - A ruling is refused if the vote is won, or if it would change nothing, close the principal's pick or
   a guest, open a corner that isn't on the ballot, or make a merge that the rules above don't allow.
   Every other ruling is taken.
@@ -115,29 +123,40 @@ These hold for any students, any lists and any rulings.
 - A merge moves the guest's whole crowd to the host's corner, moves nobody else and dissolves nothing.
 - No corner ever holds more than two mascots. The principal's pick is never a guest, and there's never
   a pair in a puzzle that doesn't allow merging.
-- A meeting is won exactly when the underdog has the strictly biggest corner of the settled gym, and
-  never while it's a guest.
-- A meeting's list of counts runs from its opening to where it now stands. Each count is one fair
-  recount or one ruling on from the last, and it has as many rulings as were made.
-- A shut mascot counts as dissolved just when it has dissolved and hasn't been closed since, whether
-  alone or with its host.
-- However a run is counted, each press leaves the gym just as that one change would from where it
-  stood. It never removes or alters a closing, a reopening, a merge or a split.
-- Once a run has begun, raising the minimum never adds a ruling. A run that counts as one stays at one,
-  or drops to none if it's back at its first number, unless the new number would have spared a corner
-  that it dissolved. Then it's two. Any ruling that doesn't go on with a run adds exactly one.
+- Each press in a run changes the gym from where it stood, just as it would outside a run. It never
+  removes or alters an earlier closing, reopening, merge or split.
+- Every ruling adds one to the number made, unless it goes on with a run.
+- A run that counts as one stays at one, or drops to none if it's back at its first number. But it
+  becomes two if the new number would have spared a corner that it dissolved.
+- While a run counts as one or two, raising the minimum adds nothing. That a run never counts as more
+  than two, and when it drops back from two, are only tested.
 - Undo takes back exactly the last ruling, or the whole of a run, and what it set off.
-- The migrations between two counts list each pair of places that anyone moved between, once, with
-  the right number and the biggest first. A forecast has the migrations of the first count at which
-  the ruling would really move anyone.
+- A run that has dropped to none is forgotten. The next change to the minimum costs one again, and
+  Undo takes back the ruling before the run.
+
+### The record and the forecasts
+
+- The counts that the minutes and the chart are drawn from go from the opening to the gym as it
+  stands. Each follows from the last by one ruling, or by one corner dissolving under rule 4. They
+  have as many rulings as the number made.
+- A shut mascot is marked as dissolved if it dissolved and hasn't been closed since, and otherwise it
+  isn't. A guest goes the way of its host.
+- The list of who moved between two counts has each move from one place to another once, with the
+  right number of students and the biggest first. A forecast is that list for the first count at which
+  the ruling would move anyone.
+
+### Hints, pars and stars
+
 - The solver's plan wins, and no shorter plan does, counting merges and splits where they're allowed.
   It finds none only if none exists, or none within the limit that it was given.
-- A hint's ruling begins a way to win, and a hint has one whenever there's still a way. Outside a run
-  it's a shortest way. In a run, no plan comes to fewer rulings in all, whether it starts at once or
-  after one free change to the minimum.
-- A made-up school can be won in its par, which is from 2 to 4, and no meeting wins it in fewer. It
-  has no more students than the gym's limit. A merger school allows merging, and no meeting wins it
-  in par without a merge. The other schools don't allow it.
+- A hint names a ruling whenever there's still a way to win. Outside a run, that ruling begins a
+  shortest way.
+- In a run, a hint first tries out each minimum. It then picks the win that ends on the fewest rulings
+  made, from here or from any minimum that's free. The picking is proved, but the trying out is only
+  tested. So it isn't proved that a hint in a run is the cheapest, or that it leads to a win.
+- A made-up school can be won in its par, which is from 2 to 4, and never in fewer. It has no more
+  than 48 students. A merger school allows merging, and can't be won in par without a merge. The other
+  schools don't allow it.
 - Par earns three stars, one more ruling earns two, and any more earn one.
 - Recording a win keeps the lower of the old and new number of rulings. Every other puzzle keeps its
   score, or stays without one.
@@ -145,7 +164,7 @@ These hold for any students, any lists and any rulings.
 ### Where the proofs stop
 
 - They're about the values that the rules work out. No claim covers what the page passes to the rules,
-  or what it draws and says from their answers.
+  or what it draws, says and saves from their answers.
 - They cover the calls that return. It isn't proved that nothing panics, that the solver ends, or that
   every number finds a school, since schools are drawn until one makes a good puzzle.
 - The fourteen puzzles' pars are written by hand, so they're tested and not proved. So is that the
