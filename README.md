@@ -19,7 +19,8 @@ chart that follows every student, and can pick out any one of them. It opens at 
   number is damaged says that the gym is empty. It leads to `/?merger=N` from a puzzle that allows
   merging, and to `/?school=N` from any other. Both have pars from 2 to 4.
 - A half-played puzzle starts over on a reload, and wins at made-up schools aren't saved.
-- A school opens, and a hint comes, within two seconds.
+- A school opens, and a hint comes, within two seconds on an ordinary computer. A slow phone may take
+  longer.
 
 It's written in Stet, whose pages are experimental. It has only been tried in Chromium.
 
@@ -28,19 +29,7 @@ It's written in Stet, whose pages are experimental. It has only been tried in Ch
     stet test           # runs the tests, some of them in Chromium. --scripts times the page too
     stet release        # writes the site to site/dist, to be served from the top of a site
 
-## A question for the owner
-
-**May a run of changes to the minimum cost two rulings, if it dissolves a corner and then comes down
-too far to have dissolved it?** It does for now, though the ticket asked for one, or for none if the
-run comes back to its first number. The corner stays shut, so that run does what no one ruling can.
-
-- As one ruling, it would beat par in about 4% of schools. `/?school=7` has a par of 3, and would be
-  won in 2 by a minimum of 12, then 1, and reopening the Pickles. About 2% of merger schools, such as
-  `/?merger=78`, would be won in par without a merge. The minutes would also show corners dissolving
-  that weren't under the minimum.
-- For free, it would also beat par in puzzles 5, 8, 9, 10, 13 and 14.
-
-To charge less, the pars or the schools behind links that have been shared would have to change.
+The page's address is `/`, and `/index.html` needn't show a puzzle.
 
 ## The rules
 
@@ -69,9 +58,11 @@ ends it. A hint doesn't, nor does backing out of a merge, nor a ruling that has 
 - A run is one ruling. The minutes and the chart show its last number, and then what dissolved.
 - A run that comes back to the number it began from costs nothing, and leaves no line.
 - The exception to both is a run that has dissolved a corner which its last number alone would have
-  spared. That's two rulings, one up and one down, until the minimum is raised far enough again.
+  spared. That's two rulings, one up and one down, until the minimum is raised far enough again. The
+  corner stays shut, which no one ruling can do, so pars and shared links stay true only at this price.
 - Raising the minimum in steps costs no more than going straight to the last number.
-- Undo takes back the whole run, even one that counts as two.
+- Undo takes back the whole run, even one that counts as two. After a run that comes back, it takes
+  back the ruling before it.
 - The number made, the minutes, the chart, the stars, the saved scores and the hints all go by this
   count. So a hint may be to put the minimum back, if that saves a ruling.
 
