@@ -18,6 +18,8 @@ chart that follows every student, and can pick out any one of them. It opens at 
 - **Another school** makes up a new puzzle, and its address can be sent to a friend. An address whose
   number is damaged says that the gym is empty. It leads to `/?merger=N` from a puzzle that allows
   merging, and to `/?school=N` from any other. Both have pars from 2 to 4.
+- A puzzle that the player goes on to opens at the top of the page. Rulings and Undo leave the page
+  where it is, and the browser's Back returns to where it was left.
 - A half-played puzzle starts over on a reload, and wins at made-up schools aren't saved.
 - A school opens, and a hint comes, within two seconds on an ordinary computer. A slow phone may take
   longer.
@@ -192,6 +194,7 @@ Several of these use a plain model of the vote, rules/model.tests, which calls n
 - That an address shows what it names or says that it can't, in light colors on any device.
 - That a dimmed button does nothing, and that the keyboard can find out what each tooltip says. Only
   a pointer can tell which figure on the floor is which student.
+- That each way on from a win opens at the top, and that no press within a puzzle scrolls the page.
 - That a merge can be picked by mouse, finger or keyboard, and backed out of.
 - That no arrow or its number is on the minimum. That a phone shows the head counts with the lists,
   opens the chart at the win, and fits every name in its banner from 320 pixels up.

@@ -51,7 +51,8 @@ h3 { grid-area: name; margin: 0; font-size: 0.9rem; line-height: 1.2; }
 .shut h3 { color: inherit; }
 .shut .portrait { filter: grayscale(0.8); opacity: 0.7; }
 
-.doomed { animation: wobble 0.3s ease-in-out infinite alternate; }
+/* The browser would otherwise scroll the page to keep a wobbling banner in place. */
+.doomed { animation: wobble 0.3s ease-in-out infinite alternate; overflow-anchor: none; }
 .doomed b { color: #c2182b; }
 
 @keyframes wobble {

@@ -1,4 +1,6 @@
 // The screen on which a puzzle is played.
+import router
+
 import ../game { game }
 import ../rules/puzzle { Puzzle }
 import ./announcer { Announcer }
@@ -17,6 +19,12 @@ type ResultState = unseen | showing | dismissed
 pub view Play(puzzle: Puzzle, on.win: Int, children: view()) {
   live session = game(puzzle, on.win: on.win(value))
   var result_state = ResultState.unseen
+
+  // The router goes to the top too, but a dialog that closes with the old puzzle then scrolls back.
+  task open_at_top {
+    await next_draw()
+    if router.arrival == :pushed { Window.scroll("html", 0, 0) }
+  }
 
   task celebrate {
     restart on @session.is_won
