@@ -1,7 +1,11 @@
 // When the player has to wait for a count, and when not.
 import test_tabs { css, wait }
 
-import ./playing { open_puzzle, tallies, wait_for_count }
+import ./playing { make, open_puzzle, play, tallies, wait_for_count }
+import ./puzzles/agenda { puzzles }
+import ./rules/counts { Ruling }
+import ./rules/model
+import ./rules/pairs { Pair }
 
 with test_tabs
 
@@ -34,4 +38,48 @@ test "a double click on Close leaves the corner closed" {
   tab.double_click("Close Wolves")
   wait_for_count()
   expect tab.is_visible("Reopen Wolves") and tab.is_visible("1 made")
+}
+
+test "a double click on a minimum is one ruling, whether or not anything dissolves" {
+  tab = open_puzzle(2)
+  minimum = each(3, 4)
+  tab.double_click("Set the minimum to {minimum}")
+  wait_for_count()
+  expect tab.texts(css(".minimum")) == ["{minimum}"] and tab.is_visible("1 made")
+}
+
+// These gyms have a shut corner, a run that has dissolved one, a principal's pick and a pair.
+test "any ruling makes the player wait just if someone moves or a corner dissolves" {
+  set_time_limit(120s)
+  (number, lead_up) = each(
+    (1, none),
+    (4, none),
+    (2, some(Ruling.set_minimum(7))),
+    (8, some(Ruling.close(:tigers))),
+    (11, some(Ruling.merge(Pair { guest: :tigers, host: :newts }))),
+  )
+  puzzle = puzzles[number - 1]
+  tab = open_puzzle(number)
+  tab.set_frame_rate(1)
+  var position = model.opening(puzzle)
+  if lead_up is some(first) { position = model.after(puzzle, position, first) }
+
+  for ruling in model.fair_rulings(puzzle, position) {
+    if lead_up is some(first) { play(tab, [first]) }
+
+    before = tallies(tab)
+    make(tab, ruling)
+    if tallies(tab) != before or tab.count(css(".doomed")) > 0 {
+      wait(1100ms)
+      expect tab.is_disabled("Hint")
+        and tab.count(css("main [aria-label][aria-disabled=false]")) == 0
+    } else {
+      at_once = tab.screen()
+      expect tab.is_enabled("Hint")
+      wait(2s)
+      expect tab.screen() == at_once
+    }
+
+    if tab.is_enabled("Start over") { tab.click("Start over") }
+  }
 }
