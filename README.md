@@ -10,6 +10,8 @@ chart that follows every student, and can pick out any one of them. It opens at 
   as on a phone, every corner's head count stays in view above them.
 - Point at a ruling, or tab to it, to see where it would send people first. No arrow or its number
   covers the minimum.
+- No ruling or hint is taken while a ruling's crowd is walking or a corner is dissolving. A change to
+  the minimum that dissolves nothing has no wait at all. A double click is one ruling.
 - To merge, press **Merge** on the guest's banner and then **Host** on a bigger corner's. Until then
   no other ruling can be made, and **Cancel** or Escape backs out for free.
 - The fewest possible rulings earn three stars, and one more earns two. Undo and hints are free.
@@ -194,6 +196,7 @@ Several of these use a plain model of the vote, rules/model.tests, which calls n
 - That an address shows what it names or says that it can't, in light colors on any device.
 - That a dimmed button does nothing, and that the keyboard can find out what each tooltip says. Only
   a pointer can tell which figure on the floor is which student.
+- That a ruling makes the player wait just if someone moves or a corner dissolves.
 - That each way on from a win opens at the top, and that no press within a puzzle scrolls the page.
 - That a merge can be picked by mouse, finger or keyboard, and backed out of.
 - That no arrow or its number is on the minimum. That a phone shows the head counts with the lists,

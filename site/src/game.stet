@@ -135,7 +135,10 @@ pub helper game(puzzle: Puzzle, on.win: Int) {
 
     // A run rewrites its earlier counts, so this goes by the recounts that are yet to be seen.
     @shown_count = @all_counts.size - (round.counts.size - 1)
-    show_counts()
+
+    // Any other ruling moves someone or dissolves a corner, which the player has to see first.
+    is_uneventful = round.sets_minimum() and round.counts.size == 1
+    if not is_uneventful { show_counts() }
     if @meeting.is_won() { on.win(@meeting.rulings_made()) }
   }
 
