@@ -1,4 +1,4 @@
-import test_tabs { css }
+import test_tabs { BrowserTab, css }
 
 import ../playing { numbers_in, open_puzzle, rule, tallies, wait_for_count }
 
@@ -93,4 +93,24 @@ test "the shaft of an arrow across center court passes under the center circle" 
 
   expect hole[..2] == numbers_in(tab.attribute(css(".markings"), "transform"))
   expect hole[2..] == numbers_in(tab.attribute(css(".markings circle"), "r"))
+}
+
+// An SVG is painted in the order that it's written, so this counts the arrows that lie over the
+// numbers' layer.
+fn arrows_above_a_number(tab: BrowserTab) -> Int {
+  tab.count(css("[mask] :is(text, :has(text)) ~ :is(path, :has(path))"))
+}
+
+test "an arrow that crosses another's number passes under it" {
+  (number, width, rulings, button, numbers) = each(
+    (10, 1300, ["Close Bears", "Close Tigers"], "Reopen Tigers", "5 5"),
+    (5, 500, ["Set the minimum to 9"], "Reopen Potatoes", "6 5"),
+  )
+  tab = open_puzzle(number)
+  tab.resize(width, 800)
+  for ruling in rulings { rule(tab, ruling) }
+  tab.hover(css("h1"))
+  tab.hover(button)
+  expect tab.texts(css("[mask] text")).join(" ") == numbers
+  expect arrows_above_a_number(tab) == 0
 }
