@@ -37,7 +37,7 @@ pub fn merge(tab: BrowserTab, guest: Mascot, host: Mascot) {
   play(tab, [:merge(Pair { guest, host })])
 }
 
-fn button_for(ruling: Ruling) -> Text {
+pub fn button_for(ruling: Ruling) -> Text {
   match ruling {
     :close(mascot) => "Close {mascot.title}"
     :reopen(mascot) => "Reopen {mascot.title}"

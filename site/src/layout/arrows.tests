@@ -1,5 +1,15 @@
 import ../rules/mascots { Mascot }
 
+// Every way to pick some of these, in every order.
+fn arrangements(moves: [Migration]) -> List<List<Migration>> {
+  var found: List<List<Migration>> = [[]]
+  for first in moves {
+    for rest in arrangements(moves.filter(move => move != first)) { found.push([first] + rest) }
+  }
+
+  found
+}
+
 // Closing a corner sends arrows out from one place, and reopening it brings them in.
 test "no arrow's number is in the center circle or on another, on any floor" {
   corners = Mascot.all[..each(4, 5, 6)].list()
@@ -12,8 +22,8 @@ test "no arrow's number is in the center circle or on another, on any floor" {
       Migration { from, to, students: 1 }
     })
 
-    for first in 0..fan.size {
-      badges = arrows_for(plan, fan[first..] + fan[..first]).map(arrow => arrow.badge)
+    for moves in arrangements(fan) {
+      badges = arrows_for(plan, moves).map(arrow => arrow.badge)
 
       // With their outlines, the circle has a radius of 52 and a badge has one of 21.
       for i, badge in badges {

@@ -1,6 +1,10 @@
 import test_tabs { BrowserTab, css }
 
-import ../playing { numbers_in, open_puzzle, rule, tallies, wait_for_count }
+import ../playing { button_for, numbers_in, open_puzzle, play, rule, tallies, wait_for_count }
+import ../puzzles/agenda { puzzles, solutions }
+import ../rules/meeting { Meeting }
+import ../rules/migrations { first_wave }
+import ../rules/rulings { choices }
 
 with test_tabs
 
@@ -113,4 +117,27 @@ test "an arrow that crosses another's number passes under it" {
   tab.hover(button)
   expect tab.texts(css("[mask] text")).join(" ") == numbers
   expect arrows_above_a_number(tab) == 0
+}
+
+// layout/arrows.tests keeps the numbers apart, in any forecast whose arrows all share one end.
+test "in every forecast on the way to a win, the arrows share an end and lie under all numbers" {
+  set_time_limit(120s)
+  index = each(4, 9, 13)
+  tab = open_puzzle(index + 1)
+  var meeting = Meeting(puzzles[index])
+  for next in solutions[index] {
+    for ruling in choices(meeting.puzzle, meeting.gym()) {
+      if ruling is :merge(_) { continue }
+
+      moves = first_wave(meeting.gym(), ruling)
+      expect moves.all(move => move.from == moves[0].from)
+        or moves.all(move => move.to == moves[0].to)
+      tab.focus(button_for(ruling))
+      expect tab.texts(css("[mask] text")) == moves.map(move => "{move.students}")
+      expect arrows_above_a_number(tab) == 0
+    }
+
+    meeting.rule(next)
+    play(tab, [next])
+  }
 }
