@@ -9,7 +9,7 @@ chart that follows every student, and can pick out any one of them. It opens at 
   with their clique or friend, and **Minutes** has each count so far. Where these are below the gym,
   as on a phone, every corner's head count stays in view above them.
 - Point at a ruling, or tab to it, to see where it would send people first. No arrow or its number
-  covers the minimum.
+  covers the minimum, or any part of another number.
 - No ruling or hint is taken while a ruling's crowd is walking or a corner is dissolving. A change to
   the minimum that dissolves nothing has no wait at all. A double click is one ruling.
 - To merge, press **Merge** on the guest's banner and then **Host** on a bigger corner's. Until then
@@ -199,7 +199,8 @@ Several of these use a plain model of the vote, rules/model.tests, which calls n
 - That a ruling makes the player wait just if someone moves or a corner dissolves.
 - That each way on from a win opens at the top, and that no press within a puzzle scrolls the page.
 - That a merge can be picked by mouse, finger or keyboard, and backed out of.
-- That no arrow or its number is on the minimum. That a phone shows the head counts with the lists,
+- That no arrow or its number is on the minimum or on another number.
+- That a phone shows the head counts with the lists,
   opens the chart at the win, and fits every name in its banner from 320 pixels up.
 - All that's drawn or said: the banners, where students stand and walk, the arrows, the tables, the
   announcer, the words of a hint, the chart and the stars. Page tests read these back, and try double

@@ -72,12 +72,12 @@ test "the keyboard can merge, with arrows for each host, and keeps its place" {
   expect tab.is_focused("Newts host Sharks") and tab.count(css(".arrow")) == 0
   tab.press("enter")
   for _ in 0..2 { tab.press("shift+tab") }
-  expect tab.texts(css(".arrow.team-bears")) == ["8"] and tab.is_visible("0 made")
+  expect tab.texts(css(".movers.team-bears")) == ["8"] and tab.is_visible("0 made")
   tab.press("enter")
   wait_for_count()
   expect tallies(tab) == "20 7 Guest 4 7 0" and tab.is_focused("Bears with Sharks")
   tab.focus("Split Sharks")
-  expect tab.texts(css(".arrow.team-sharks")) == ["8"]
+  expect tab.texts(css(".movers.team-sharks")) == ["8"]
 }
 
 test "a finger can merge" {

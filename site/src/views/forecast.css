@@ -1,4 +1,4 @@
-.arrow { fill: var(--team); pointer-events: none; filter: drop-shadow(0 1px 1.5px #2b223380); }
+.arrow, .movers { fill: var(--team); pointer-events: none; filter: drop-shadow(0 1px 1.5px #2b223380); }
 .shaft { fill: none; stroke: var(--team); stroke-linecap: round; }
-.arrow circle { fill: white; stroke: var(--team); stroke-width: 4; }
+.movers circle { fill: white; stroke: var(--team); stroke-width: 4; }
 text { fill: var(--ink); font-size: 20px; font-weight: 800; text-anchor: middle; }

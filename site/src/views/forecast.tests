@@ -11,9 +11,9 @@ with test_tabs
 test "pointing at a ruling shows where it would send people, and changes nothing" {
   tab = open_puzzle(6)
   tab.hover("Close Dragons")
-  expect tab.texts(css(".arrow")) == ["4", "3"]
-  expect tab.texts(css(".arrow.team-none")) == ["4"]
-    and tab.texts(css(".arrow.team-pickles")) == ["3"]
+  expect tab.texts(css(".movers")) == ["4", "3"]
+  expect tab.texts(css(".movers.team-none")) == ["4"]
+    and tab.texts(css(".movers.team-pickles")) == ["3"]
   tab.hover(css("h1"))
   expect tab.count(css(".arrow")) == 0 and tallies(tab) == "7 7 4 13 8 5 0"
 }
@@ -21,7 +21,7 @@ test "pointing at a ruling shows where it would send people, and changes nothing
 test "a minimum's forecast shows only the first corner to dissolve" {
   tab = open_puzzle(2)
   tab.focus("Set the minimum to 12")
-  expect tab.texts(css(".arrow")) == ["3"] and tab.count(css(".arrow.team-pigeons")) == 1
+  expect tab.texts(css(".movers")) == ["3"] and tab.count(css(".arrow.team-pigeons")) == 1
   tab.focus("Set the minimum to 3")
   expect tab.count(css(".arrow")) == 0
 }
@@ -32,7 +32,7 @@ test "the forecast goes once the ruling is made" {
   expect tab.count(css(".arrow")) == 0
   tab.hover(css("h1"))
   tab.hover("Reopen Bears")
-  expect tab.texts(css(".arrow.team-bears")) == ["7", "4"]
+  expect tab.texts(css(".movers.team-bears")) == ["7", "4"]
 }
 
 test "a button that turns from Close to Reopen under the pointer forecasts the reopening" {
@@ -40,7 +40,7 @@ test "a button that turns from Close to Reopen under the pointer forecasts the r
   tab.click("Set the minimum to 7")
   tab.hover("Close Tigers")
   wait_for_count()
-  expect tab.is_visible("Reopen Tigers") and tab.texts(css(".arrow.team-tigers")) == ["3"]
+  expect tab.is_visible("Reopen Tigers") and tab.texts(css(".movers.team-tigers")) == ["3"]
 }
 
 test "a button forecasts the same, whether it was reached before the gym changed or after" {
@@ -60,10 +60,10 @@ test "a button forecasts the same, whether it was reached before the gym changed
   }
 
   wait_for_count()
-  arrows = tab.texts(css(".arrow"))
+  arrows = tab.texts(css(".movers"))
   tab.hover(css("h1"))
   tab.hover(button)
-  expect arrows == tab.texts(css(".arrow")) and not arrows.is_empty()
+  expect arrows == tab.texts(css(".movers")) and not arrows.is_empty()
 }
 
 test "an arrow runs from the corner that's closing toward the one that gains" {
@@ -80,8 +80,8 @@ test "the number on an arrow across center court leaves the minimum clear" {
   tab = open_puzzle(1)
   tab.resize(each(390, 1280), 800)
   tab.hover("Close Sharks")
-  expect tab.texts(css(".arrow")) == ["8"]
-  badge = tab.bounding_box(css(".arrow circle"))
+  expect tab.texts(css(".movers")) == ["8"]
+  badge = tab.bounding_box(css(".movers circle"))
   expect not tab.bounding_boxes(css(".markings text")).any(words => words.overlaps(badge))
 }
 
@@ -115,7 +115,7 @@ test "an arrow that crosses another's number passes under it" {
   for ruling in rulings { rule(tab, ruling) }
   tab.hover(css("h1"))
   tab.hover(button)
-  expect tab.texts(css("[mask] text")).join(" ") == numbers
+  expect tab.texts(css(".movers")).join(" ") == numbers
   expect arrows_above_a_number(tab) == 0
 }
 
@@ -133,11 +133,14 @@ test "in every forecast on the way to a win, the arrows share an end and lie und
       expect moves.all(move => move.from == moves[0].from)
         or moves.all(move => move.to == moves[0].to)
       tab.focus(button_for(ruling))
-      expect tab.texts(css("[mask] text")) == moves.map(move => "{move.students}")
+      expect tab.texts(css(".movers")) == moves.map(move => "{move.students}")
       expect arrows_above_a_number(tab) == 0
     }
 
     meeting.rule(next)
     play(tab, [next])
+
+    // The button that was just pressed has no forecast until the focus comes back to it.
+    if not meeting.is_won() { tab.focus("Hint") }
   }
 }
