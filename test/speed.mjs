@@ -2,12 +2,7 @@
 // A school has to open, and a hint has to come, within two seconds. Page tests have a simulated
 // clock, so this times the built site in Chromium. It counts the processor's time on the page's
 // thread, which other work on the machine hardly changes.
-import { spawn } from "node:child_process";
-import { once } from "node:events";
-import { mkdtempSync, readFileSync, rmSync } from "node:fs";
-import { createServer } from "node:http";
-import { tmpdir } from "node:os";
-import { extname, join } from "node:path";
+import { launch } from "./support/chromium.mjs";
 
 const limitSeconds = 2;
 
@@ -23,66 +18,14 @@ const slowHints = [
   ["/?puzzle=14", "Close Socks", "Close Wolves", "Set the minimum to 1"],
 ];
 
-const types = { ".html": "text/html", ".js": "text/javascript", ".css": "text/css", ".svg": "image/svg+xml" };
-const server = createServer((request, response) => {
-  const path = new URL(request.url, origin).pathname.replace(/\/$/, "/index.html");
-  try {
-    const body = readFileSync(join(process.env.SITE, path));
-    response.writeHead(200, { "content-type": types[extname(path)] ?? "text/plain" }).end(body);
-  } catch {
-    response.writeHead(404).end();
-  }
-}).listen(0, "127.0.0.1");
-await once(server, "listening");
-const origin = `http://127.0.0.1:${server.address().port}`;
-
-const profile = mkdtempSync(join(tmpdir(), "speed-"));
-const browser = spawn(
-  process.env.CHROME_PATH ?? process.env.CHROME ?? "chromium",
-  ["--headless", "--no-sandbox", "--remote-debugging-pipe", `--user-data-dir=${profile}`],
-  { stdio: ["ignore", "ignore", "ignore", "pipe", "pipe"], timeout: 120_000 },
-);
-browser.on("close", () => {
-  server.close();
-  rmSync(profile, { recursive: true, force: true, maxRetries: 5 });
-});
-
-// The DevTools protocol: JSON messages that end in a zero byte, each reply with its call's id.
-const replies = [];
-let unread = "";
-browser.stdio[4].setEncoding("utf8").on("data", (text) => {
-  const messages = (unread + text).split("\0");
-  unread = messages.pop();
-  for (const message of messages.map((json) => JSON.parse(json))) replies[message.id]?.(message.result);
-});
-const call = (method, params, sessionId) => new Promise((resolve) => {
-  const id = replies.push(resolve) - 1;
-  browser.stdio[3].write(JSON.stringify({ id, method, params, sessionId }) + "\0");
-});
+const browser = await launch();
 
 async function newTab() {
-  const { targetId } = await call("Target.createTarget", { url: "about:blank" });
-  const { sessionId } = await call("Target.attachToTarget", { targetId, flatten: true });
-  const send = (method, params) => call(method, params, sessionId);
-  const until = async (expression) => {
-    while (!(await send("Runtime.evaluate", { expression }))?.result.value) {
-      await new Promise((resolve) => setTimeout(resolve, 50));
-    }
-  };
-
-  await send("Performance.enable", { timeDomain: "threadTicks" });
-  await send("Emulation.setEmulatedMedia", { features: [{ name: "prefers-reduced-motion", value: "reduce" }] });
-  return {
-    until,
-    open: async (address) => {
-      await send("Page.navigate", { url: origin + address });
-      await until(`!!document.querySelector(".banner")`);
-    },
-    press: (label) => until(`[...document.querySelectorAll("button:not([aria-disabled=true])")]
-      .some((button) => (button.ariaLabel ?? button.textContent) == "${label}" && !button.click())`),
-    seconds: async () =>
-      (await send("Performance.getMetrics")).metrics.find(({ name }) => name == "TaskDuration").value,
-  };
+  const tab = await browser.newTab();
+  await tab.send("Performance.enable", { timeDomain: "threadTicks" });
+  const seconds = async () =>
+    (await tab.send("Performance.getMetrics")).metrics.find(({ name }) => name == "TaskDuration").value;
+  return { ...tab, seconds };
 }
 
 let isFastEnough = true;
@@ -106,5 +49,5 @@ for (const [address, ...buttons] of slowHints) {
   report(`a hint at ${address}`, (await tab.seconds()) - before);
 }
 
-call("Browser.close");
+browser.close();
 process.exitCode = isFastEnough ? 0 : 1;
