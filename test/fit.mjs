@@ -9,6 +9,8 @@ function findFaults(width, textSize) {
   const html = document.documentElement;
   if (getComputedStyle(html).fontSize != `${textSize}px`) faults.push("the text size wasn't set");
   if (html.scrollWidth > Math.min(html.clientWidth, width)) faults.push("the page scrolls sideways");
+  const dialog = document.querySelector("dialog");
+  if (dialog?.scrollWidth > dialog?.clientWidth) faults.push("the dialog scrolls sideways");
 
   const isInside = (part, whole) => part.left >= whole.left - 0.5 && part.right <= whole.right + 0.5
     && part.top >= whole.top - 0.5 && part.bottom <= whole.bottom + 0.5;
@@ -38,10 +40,15 @@ function findFaults(width, textSize) {
     return words;
   }
 
-  for (const card of document.querySelectorAll(".banner")) {
-    const shapes = [...card.querySelectorAll("button, img, svg")].filter(isSeen)
+  // Within each of these, nothing may stick out or cover anything else. The chart and the tables
+  // scroll in boxes of their own.
+  const cards = `.banner, .seated, .head-counts li, header, .brief, .announcer, .desk, [role=tablist],
+    dialog footer, figcaption, .help li`;
+  for (const card of [...document.querySelectorAll(cards)].filter(isSeen)) {
+    const shapes = [...card.querySelectorAll("button, select, img, svg")].filter(isSeen)
       .map((node) => ({ name: node.ariaLabel ?? "a picture", node, box: node.getBoundingClientRect() }));
-    const parts = [...wordsIn(card), ...shapes];
+    const parts = [...wordsIn(card), ...shapes]
+      .filter(({ node }) => node.parentElement.closest("dialog") == card.closest("dialog"));
     for (const [i, { name, node, box }] of parts.entries()) {
       const holder = node.parentElement.closest("button") ?? card;
       if (!isInside(box, holder.getBoundingClientRect())) faults.push(`"${name}" doesn't fit`);
@@ -60,30 +67,61 @@ function findFaults(width, textSize) {
   return [...new Set(faults)];
 }
 
-// Each has a crown on a head count of two digits.
+// Between them these have the longest names, each word that a banner can show, a crown on two
+// digits, a full bleachers and both dialogs.
 const screens = [
-  { address: "/?puzzle=12", sizes: [[1280, 700]] },
-  { address: "/?puzzle=14", sizes: [[320, 740]] },
+  ["/?puzzle=12"],
+  ["/?puzzle=14"],
+  ["/?puzzle=5"],
+  ["/?puzzle=8", "Close Axolotls", "Close Tigers", "Close Sharks", "Close Wolves"],
+  ["/?puzzle=9", "How to play"],
+  ["/?puzzle=10", "Close Bears", "Close Tigers", "Hint"],
+  ["/?puzzle=12", "Merge Jellyfish", "Dragons host Jellyfish", "Set the minimum to 6", "Merge Tigers"],
+  ["/?merger=7", "Merge Wolves", "Axolotls host Wolves"],
+  ["/?puzzle=1", "Close Sharks", "See the chart"],
+  ["/?school=7", "Set the minimum to 12", "Set the minimum to 1", "Reopen Pickles", "See the chart"],
 ];
 
-async function check(textSize) {
-  const browser = await launch(`--blink-settings=defaultFontSize=${textSize}`);
-  for (const { address, sizes } of screens) {
-    const tab = await browser.newTab();
-    await tab.open(address);
-    await tab.until(`!!document.querySelector(".tally svg path")`);
-    for (const [width, height] of sizes) {
-      await tab.send("Emulation.setDeviceMetricsOverride", { width, height, deviceScaleFactor: 1, mobile: false });
-      const expression = `(${findFaults})(${width}, ${textSize})`;
-      const { result } = await tab.send("Runtime.evaluate", { expression, returnByValue: true });
-      for (const fault of result.value) {
-        console.log(`${address} with ${textSize}-pixel text, at ${width} by ${height}: ${fault}`);
-        process.exitCode = 1;
-      }
-    }
-  }
+// The screens take turns at every fourth width. Pass --every-width to see them all at each, which
+// takes a quarter of an hour.
+const stride = process.argv.includes("--every-width") ? 1 : 4 * screens.length;
 
-  browser.close();
+// The page is narrower in a short window, and stops growing at 2,080 pixels.
+function sizesFor(share) {
+  const sizes = [[320, 740], [390, 740], [1280, 700], [1920, 500], [2200, 1200]];
+  for (let width = 321 + ((4 * share) % stride); width <= 1600; width += stride) sizes.push([width, 700]);
+  return sizes;
 }
 
-await Promise.all([check(16), check(20)]);
+// A finger gets bigger buttons than a mouse does, and no scroll bar.
+async function checkScreen(browser, textSize, isTouch, share) {
+  const [address, ...buttons] = screens[share];
+  const tab = await browser.newTab();
+  await tab.send("Emulation.setTouchEmulationEnabled", { enabled: isTouch });
+  await tab.open(address);
+  for (const button of buttons) await tab.press(button);
+  await tab.until(`!!document.querySelector("dialog, .tools button:first-child:not([aria-disabled=true])")`);
+
+  const widthsOf = new Map();
+  for (const [width, height] of sizesFor(share)) {
+    await tab.send("Emulation.setDeviceMetricsOverride", { width, height, deviceScaleFactor: 1, mobile: isTouch });
+
+    // The page hears of its new size at the next frame.
+    const expression = `new Promise(requestAnimationFrame).then(() => (${findFaults})(${width}, ${textSize}))`;
+    const { result } = await tab.send("Runtime.evaluate", { expression, awaitPromise: true, returnByValue: true });
+    for (const fault of result.value) widthsOf.set(fault, [...(widthsOf.get(fault) ?? []), width]);
+  }
+
+  for (const [fault, widths] of widthsOf) {
+    const where = `${screens[share].join(", ")}, ${textSize}-pixel text, ${isTouch ? "touch" : "mouse"}`;
+    console.log(`${where}: ${fault} at ${widths.length} widths, ${Math.min(...widths)} to ${Math.max(...widths)}`);
+    process.exitCode = 1;
+  }
+}
+
+await Promise.all([16, 20].map(async (textSize) => {
+  const browser = await launch(`--blink-settings=defaultFontSize=${textSize}`);
+  await Promise.all(screens.flatMap((_, share) =>
+    [false, true].map((isTouch) => checkScreen(browser, textSize, isTouch, share))));
+  browser.close();
+}));

@@ -38,7 +38,7 @@ function devTools(browser) {
 }
 
 async function newTab(call, origin) {
-  const { targetId } = await call("Target.createTarget", { url: "about:blank" });
+  const { targetId } = await call("Target.createTarget", { url: "about:blank", newWindow: true });
   const { sessionId } = await call("Target.attachToTarget", { targetId, flatten: true });
   const send = (method, params) => call(method, params, sessionId);
   const until = async (expression) => {
