@@ -15,6 +15,10 @@ chart that follows every student, and can pick out any one of them. It opens at 
 - To merge, press **Merge** on the guest's banner and then **Host** on a bigger corner's. Until then
   no other ruling can be made, and **Cancel** or Escape backs out for free.
 - The fewest possible rulings earn three stars, and one more earns two. Undo and hints are free.
+- From 320 pixels up, at the browser's usual text size or at Large (20 pixels), every name and head
+  count is whole, the crown is at least 14 pixels across, and the page doesn't scroll sideways. On a
+  narrow phone, the words in a banner only grow as far as it has room. A table or the chart that's too
+  wide scrolls in its own box.
 - There are fourteen puzzles, whose best scores are kept in the browser. A win is saved as soon as its
   ruling is made, even if the player leaves or undoes it while the crowd is still walking.
 - **Another school** makes up a new puzzle, and its address can be sent to a friend. An address whose
@@ -30,7 +34,7 @@ It's written in Stet, whose pages are experimental. It has only been tried in Ch
 
     stet run --watch    # serves it at http://127.0.0.1:8080, and needs Node 22.15 or later
     stet prove          # proves the rules
-    stet test           # runs the tests, some of them in Chromium. --scripts times the page too
+    stet test           # runs the tests, some of them in Chromium. --scripts times and measures the page too
     stet release        # writes the site to site/dist, to be served from the top of a site
 
 The page's address is `/`, and `/index.html` needn't show a puzzle.
@@ -200,8 +204,9 @@ Several of these use a plain model of the vote, rules/model.tests, which calls n
 - That each way on from a win opens at the top, and that no press within a puzzle scrolls the page.
 - That a merge can be picked by mouse, finger or keyboard, and backed out of.
 - That no arrow or its number is on the minimum or on another number.
-- That a phone shows the head counts with the lists,
-  opens the chart at the win, and fits every name in its banner from 320 pixels up.
+- That a phone shows the head counts with the lists, and opens the chart at the win.
+- That names, head counts and crowns fit, and the page doesn't scroll sideways. test/fit.mjs measures
+  ten screens at both text sizes, by mouse and by touch, and only in the fonts that its machine has.
 - All that's drawn or said: the banners, where students stand and walk, the arrows, the tables, the
   announcer, the words of a hint, the chart and the stars. Page tests read these back, and try double
   clicks, undoing in the middle of a count, resizing and random presses. One compares the banners with

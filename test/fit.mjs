@@ -46,7 +46,7 @@ function findFaults(width, textSize) {
     dialog footer, figcaption, .help li`;
   for (const card of [...document.querySelectorAll(cards)].filter(isSeen)) {
     const shapes = [...card.querySelectorAll("button, select, img, svg")].filter(isSeen)
-      .map((node) => ({ name: node.ariaLabel ?? "a picture", node, box: node.getBoundingClientRect() }));
+      .map((node) => ({ name: node.ariaLabel ?? (node.textContent || "a picture"), node, box: node.getBoundingClientRect() }));
     const parts = [...wordsIn(card), ...shapes]
       .filter(({ node }) => node.parentElement.closest("dialog") == card.closest("dialog"));
     for (const [i, { name, node, box }] of parts.entries()) {
@@ -84,7 +84,8 @@ const screens = [
 
 // The screens take turns at every fourth width. Pass --every-width to see them all at each, which
 // takes a quarter of an hour.
-const stride = process.argv.includes("--every-width") ? 1 : 4 * screens.length;
+const isThorough = process.argv.includes("--every-width");
+const stride = isThorough ? 1 : 4 * screens.length;
 
 // The page is narrower in a short window, and stops growing at 2,080 pixels.
 function sizesFor(share) {
@@ -120,7 +121,7 @@ async function checkScreen(browser, textSize, isTouch, share) {
 }
 
 await Promise.all([16, 20].map(async (textSize) => {
-  const browser = await launch(`--blink-settings=defaultFontSize=${textSize}`);
+  const browser = await launch({ flags: [`--blink-settings=defaultFontSize=${textSize}`], minutes: isThorough ? 60 : 10 });
   await Promise.all(screens.flatMap((_, share) =>
     [false, true].map((isTouch) => checkScreen(browser, textSize, isTouch, share))));
   browser.close();

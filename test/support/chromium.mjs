@@ -61,13 +61,14 @@ async function newTab(call, origin) {
   };
 }
 
-export async function launch(...flags) {
+// If the browser is still open after `minutes`, it's stopped and the script fails.
+export async function launch({ flags = [], minutes = 2 } = {}) {
   const server = await serveSite();
   const profile = mkdtempSync(join(tmpdir(), "gym-"));
   const browser = spawn(
     process.env.CHROME_PATH ?? process.env.CHROME ?? "chromium",
     ["--headless", "--no-sandbox", "--remote-debugging-pipe", `--user-data-dir=${profile}`, ...flags],
-    { stdio: ["ignore", "ignore", "ignore", "pipe", "pipe"], timeout: 240_000 },
+    { stdio: ["ignore", "ignore", "ignore", "pipe", "pipe"], timeout: minutes * 60_000 },
   );
   browser.on("close", () => {
     server.close();

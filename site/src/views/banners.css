@@ -34,7 +34,7 @@ h3 { grid-area: name; margin: 0; font-size: 0.9rem; line-height: 1.2; }
 
 .tally b { font-size: 1.6rem; font-weight: 800; line-height: 1; }
 .tally small { color: inherit; font-size: 0.8rem; }
-.tally :global(svg) { flex: 0 1 auto; min-width: 0; width: 20px; height: 20px; fill: var(--gold); }
+.tally :global(svg) { flex: none; width: 20px; height: 20px; fill: var(--gold); }
 
 .control { grid-area: button; padding-inline: 10px; font-weight: 600; }
 .locked { gap: 4px; padding-inline: 4px; border-color: transparent; background: none; box-shadow: none; opacity: 1; font-size: 0.85rem; }
@@ -60,13 +60,14 @@ h3 { grid-area: name; margin: 0; font-size: 0.9rem; line-height: 1.2; }
   to { rotate: 1.2deg; }
 }
 
-@container gym (max-width: 820px) {
+/* These widths go by the text size, since larger text runs out of room sooner. */
+@container gym (max-width: 51.25rem) {
   .banner { column-gap: 5px; padding-inline: 6px; }
   .portrait { width: 38px; height: 38px; }
   .control { padding-inline: 7px; }
 }
 
-@container gym (max-width: 690px) {
+@container gym (max-width: 43.125rem) {
   .wall { gap: 5px; }
 
   .banner {
@@ -85,13 +86,22 @@ h3 { grid-area: name; margin: 0; font-size: 0.9rem; line-height: 1.2; }
   .merging .control { height: 2rem; }
 }
 
-@container gym (max-width: 560px) {
+@container gym (max-width: calc(20rem + 272px)) {
   .merging { grid-template: "portrait name" auto "portrait tally" auto "button button" 2.2rem "merger merger" 2.2rem / auto minmax(0, 1fr); }
 }
 
-/* There's no room here for a long name beside the portrait, so it has a row of its own. */
-@container gym (max-width: 370px) {
-  .banner { grid-template: "name name" auto "portrait tally" auto "button button" auto / auto minmax(0, 1fr); }
+/* There's no room here for a long name beside the portrait, so it has a row of its own. From here
+   down, what's in a banner shrinks with it, but the crown doesn't. */
+@container gym (max-width: 23.125rem) {
+  .banner { grid-template: "name name" auto "portrait tally" auto "button button" auto / auto minmax(0, 1fr); column-gap: 2px; padding-inline: 5px; }
   .merging { grid-template: "name name" auto "portrait tally" auto "button button" 2.2rem "merger merger" 2.2rem / auto minmax(0, 1fr); }
+  .portrait { width: 7cqi; }
+  h3 { font-size: min(0.72rem, 4.6cqi); }
+  .tally { gap: 2px; }
+  .tally b { font-size: min(1.6rem, 7.2cqi); }
+  .tally small, .partner { font-size: min(0.7rem, 3.6cqi); }
+  .tally :global(svg) { width: 18px; height: 18px; }
+  .control:not(.locked, .partner) { font-size: min(1em, 5.6cqi); }
+  .locked { gap: 2px; font-size: min(0.85rem, 4.4cqi); }
   .shut .portrait, .companion { width: 5.4cqi; height: auto; }
 }

@@ -25,7 +25,7 @@
   opacity: 1;
 }
 
-.tools { display: flex; gap: 6px; }
+.tools { display: flex; flex-wrap: wrap; gap: 6px; }
 
 @media (max-width: 600px) {
   .minimums { grid-template-columns: auto repeat(6, minmax(0, 1fr)); gap: 4px; }

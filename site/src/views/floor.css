@@ -9,6 +9,7 @@
 svg { width: 100%; border-radius: 6px; }
 
 .seated {
+  container-type: inline-size;
   display: grid;
   align-content: end;
   justify-items: center;
@@ -17,5 +18,5 @@ svg { width: 100%; border-radius: 6px; }
   line-height: 1.15;
 }
 
-.seated small { color: #c3cbea; font-size: clamp(0.62rem, 1.8cqi, 0.85rem); }
+.seated small { color: #c3cbea; font-size: min(0.85rem, 20cqi); }
 .seated b { font-size: 1.6rem; font-weight: 800; }

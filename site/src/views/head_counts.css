@@ -22,7 +22,7 @@ li {
   background: color-mix(in srgb, var(--team) 14%, white);
   box-shadow: inset 0 0 0 2px var(--team);
   color: var(--ink);
-  font-size: clamp(0.58rem, 2.8vw, 0.8rem);
+  font-size: min(0.8rem, 2.9vw);
   line-height: 1.15;
   text-align: center;
 }

@@ -6,6 +6,7 @@
   box-shadow: 0 1px 3px #2b223326;
 }
 
+.papers :global([role="tablist"]) { flex-wrap: wrap; row-gap: 0; }
 .sheet { margin: 0; padding: 0; }
 
 .sheet :global(.ballots) { max-height: 27rem; border: 0; background: none; --row-background: var(--paper); }
