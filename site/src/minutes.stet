@@ -55,6 +55,13 @@ pub fn why_uncounted(counts: [Count], mascot: Mascot) -> Text? {
   if was_dissolved(counts, mascot) { "Dissolved" } else { "Closed" }
 }
 
+// What the crown shows.
+pub fn lead_words(gym: Gym) -> Text {
+  leader =
+    gym.open.first_where(mascot => gym.is_led_by(mascot)) else return "Nobody is in the lead."
+  "The {leader.title} are in the lead, with {gym.crowd(leader)}."
+}
+
 pub fn place_title(place: Place) -> Text {
   if place is :corner(mascot) { mascot.title } else { "Bleachers" }
 }

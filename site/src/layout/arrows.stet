@@ -18,8 +18,9 @@ pub data Curve { tail: Point, bend: Point, tip: Point }
 
 pub data Arrow { migration: Migration, curve: Curve, badge: Point }
 
-// A badge keeps out of the center circle, where it would pass for the minimum. It keeps off the other
-// badges too, which there's always room for when the arrows share one end, as a forecast's do.
+// A badge keeps out of the center circle, where it would pass for the minimum. It keeps off the
+// other badges too, which there's always room for when the arrows share one end, as a forecast's
+// do.
 pub fn arrows_for(plan: FloorPlan, migrations: [Migration]) -> List<Arrow> {
   var arrows = List<Arrow>()
   for migration in migrations {

@@ -34,7 +34,8 @@ h3 { grid-area: name; margin: 0; font-size: 0.9rem; line-height: 1.2; }
 
 .tally b { font-size: 1.6rem; font-weight: 800; line-height: 1; }
 .tally small { color: inherit; font-size: 0.8rem; }
-.tally :global(svg) { flex: none; width: 20px; height: 20px; fill: var(--gold); }
+.crown { display: flex; flex: none; }
+.crown :global(svg) { width: 20px; height: 20px; fill: var(--gold); }
 
 .control { grid-area: button; padding-inline: 10px; font-weight: 600; }
 .locked { gap: 4px; padding-inline: 4px; border-color: transparent; background: none; box-shadow: none; opacity: 1; font-size: 0.85rem; }
@@ -100,7 +101,7 @@ h3 { grid-area: name; margin: 0; font-size: 0.9rem; line-height: 1.2; }
   .tally { gap: 2px; }
   .tally b { font-size: min(1.6rem, 7.2cqi); }
   .tally small, .partner { font-size: min(0.7rem, 3.6cqi); }
-  .tally :global(svg) { width: 18px; height: 18px; }
+  .crown :global(svg) { width: 18px; height: 18px; }
   .control:not(.locked, .partner) { font-size: min(1em, 5.6cqi); }
   .locked { gap: 2px; font-size: min(0.85rem, 4.4cqi); }
   .shut .portrait, .companion { width: 5.4cqi; height: auto; }

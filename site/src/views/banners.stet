@@ -55,7 +55,7 @@ view Banner(game: game, mascot: Mascot, column: Int) {
       <p class="tally">
         <b>"{game.gym.crowd(mascot)}"</b>
         if game.gym.is_led_by(mascot) {
-          <Icon name={icons.crown} role="img" aria-label="in the lead"/>
+          <span class="crown" role="img" aria-label="in the lead"><Icon name={icons.crown}/></span>
         }
       </p>
     }

@@ -6,7 +6,7 @@ import extra/data_table
 import ../game { game }
 import ../minutes { place_title }
 import ../rules/gym { Gym }
-import ../rules/puzzle { Puzzle }
+import ../rules/puzzle { Clique, Puzzle }
 import ./ranking { Ranking }
 
 // Sorting by `place` brings together the cliques that share a corner.
@@ -25,6 +25,15 @@ fn rows_of(puzzle: Puzzle, gym: Gym) -> List<Row> {
     votes: puzzle.cliques[number].headcount(),
     place: place_title(gym.places[first_student(puzzle, number)]),
   })
+}
+
+fn votes_words(clique: Clique) -> Text {
+  votes = clique.headcount().with_noun("vote", "votes")
+  match clique.followers.size {
+    0 => votes
+    1 => "{votes}, of which 1 is a follower"
+    followers => "{votes}, of which {followers} are followers"
+  }
 }
 
 pub view Cliques(game: game) {
@@ -59,10 +68,14 @@ view Cell(game: game, row: Row, field: Str) {
     "name" => "{row.name}"
     "votes" => {
       <span class="votes">
-        <b>"{row.votes}"</b>
+        <span class="sr-only">{votes_words(@clique)}</span>
+        <b aria-hidden="true">"{row.votes}"</b>
         if not @clique.followers.is_empty() {
-          <small data-tip="Including {@clique.followers.size.with_noun("follower", "followers")}">
-            <Icon name={icons.heart} role="img" aria-label="of which followers:"/>
+          <small
+            aria-hidden="true"
+            data-tip="Including {@clique.followers.size.with_noun("follower", "followers")}"
+          >
+            <Icon name={icons.heart}/>
             "{@clique.followers.size}"
           </small>
         }

@@ -3,6 +3,7 @@ import ../device
 import ../game { game }
 import ../layout/floor_plan { FloorPlan, bleachers_width }
 import ../layout/seating { spots_after }
+import ../minutes { lead_words }
 import ../walk { walk }
 import ./banners { Wall }
 import ./court { Court }
@@ -14,6 +15,7 @@ pub view Floor(game: game) {
   live crowd = walk(@plan, game.gym.roll.students, spots_after(@plan, game.counts))
 
   <div class="gym">
+    <p class="sr-only" role="status">{lead_words(game.gym)}</p>
     <Wall game={game} plan={@plan} is_top={true}/>
     <p class="seated" style.width="{100.0 * bleachers_width / @plan.width()}%">
       <small>"Bleachers"</small>
