@@ -56,13 +56,7 @@ pub helper game(puzzle: Puzzle, on.win: Int) {
   pub live awaits_ruling = not @is_counting and not @meeting.is_won()
   pub live is_won = @meeting.is_won() and not @is_counting
 
-  pub live forecast: List<Migration> = if @considered is some(control)
-      and allows(control)
-      and ruling_of(control) is some(ruling) {
-    first_wave(@gym, ruling)
-  } else {
-    []
-  }
+  pub live forecast: List<Migration> = @considered.map(control => forecast_of(control)) else []
 
   task open_meeting {
     if @doomed is not none { show_counts() }
@@ -104,6 +98,14 @@ pub helper game(puzzle: Puzzle, on.win: Int) {
     } else {
       control is :merger(guest)
         and @gym.open.any(host => @meeting.allows(:merge(Pair { guest, host })))
+    }
+  }
+
+  pub fn forecast_of(control: Control) -> List<Migration> {
+    if allows(control) and ruling_of(control) is some(ruling) {
+      first_wave(@gym, ruling)
+    } else {
+      []
     }
   }
 

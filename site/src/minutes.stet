@@ -62,6 +62,13 @@ pub fn lead_words(gym: Gym) -> Text {
   "The {leader.title} are in the lead, with {gym.crowd(leader)}."
 }
 
+// What a forecast's arrows show.
+pub fn forecast_words(moves: [Migration]) -> Text {
+  parts =
+    moves.map(move => "{move.students} from {place_words(move.from)} to {place_words(move.to)}")
+  "This would first send {listed(parts)}."
+}
+
 pub fn place_title(place: Place) -> Text {
   if place is :corner(mascot) { mascot.title } else { "Bleachers" }
 }

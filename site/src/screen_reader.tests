@@ -98,7 +98,7 @@ test "a ruling's button says where its arrows would go" {
   tab.click("Merge Sharks")
   expect description_of(tab, "Bears host Sharks")
     == "This would first send 8 from the Sharks to the Bears."
-  expect description_of(tab, "Close Bears") == ""
+  expect description_of(tab, "Close Wolves") == ""
 }
 
 test "every button says the numbers that its arrows show" {

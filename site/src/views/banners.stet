@@ -37,12 +37,13 @@ view Bunting() {
 
 view Banner(game: game, mascot: Mascot, column: Int) {
   live is_open = game.gym.open.has(mascot)
+  live is_doomed = game.doomed == (game.gym.host_of(mascot) else mascot)
   live allows_merging = game.meeting.puzzle.allows_merging
 
   <section
     class="banner team-{mascot.name}"
     class.shut={not @is_open}
-    class.doomed={game.doomed == (game.gym.host_of(mascot) else mascot)}
+    class.doomed={@is_doomed}
     class.merging={@allows_merging}
     style.grid-column="{column + 1}"
     aria-label={mascot.title}
@@ -59,6 +60,7 @@ view Banner(game: game, mascot: Mascot, column: Int) {
         }
       </p>
     }
+    if @is_doomed { <p class="sr-only">"About to dissolve"</p> }
     <CornerButton game={game} mascot={mascot} is_open={@is_open}/>
     if @allows_merging { <MergeButton game={game} mascot={mascot}/> }
   </section>
