@@ -14,6 +14,9 @@ chart that follows every student, and can pick out any one of them. It opens at 
   the minimum that dissolves nothing has no wait at all. A double click is one ruling.
 - To merge, press **Merge** on the guest's banner and then **Host** on a bigger corner's. Until then
   no other ruling can be made, and **Cancel** or Escape backs out for free.
+- What a picture alone shows, a screen reader is given in words: a clique's votes and followers, who
+  leads and with how many, a corner that's about to dissolve, a ruling's arrows, the button that a hint
+  points at, and the chart's counts and followed thread. A change in the lead is announced.
 - The fewest possible rulings earn three stars, and one more earns two. Undo and hints are free.
 - From 320 pixels up, at the browser's usual text size or at Large (20 pixels), every name and head
   count is whole, the crown is at least 14 pixels across, and the page doesn't scroll sideways. On a
@@ -201,6 +204,8 @@ Several of these use a plain model of the vote, rules/model.tests, which calls n
 - That a dimmed button does nothing, and that the keyboard can find out what each tooltip says. Only
   a pointer can tell which figure on the floor is which student.
 - That a ruling makes the player wait just if someone moves or a corner dissolves.
+- That a screen reader is given the same votes and leader as the model has, and words for the other
+  pictures. The tests read the page's labels, and no real screen reader has been tried.
 - That each way on from a win opens at the top, and that no press within a puzzle scrolls the page.
 - That a merge can be picked by mouse, finger or keyboard, and backed out of.
 - That no arrow or its number is on the minimum or on another number.

@@ -69,6 +69,19 @@ pub fn forecast_words(moves: [Migration]) -> Text {
   "This would first send {listed(parts)}."
 }
 
+// What the chart shows at one count, for the mascots on this ballot.
+pub fn head_count_words(ballot: [Mascot], gym: Gym) -> Text {
+  var parts = ballot
+    .filter(mascot => gym.open.has(mascot))
+    .map(mascot => match gym.host_of(mascot) {
+      some(host) => "{mascot.title} with {host.title}"
+      none => "{mascot.title} {gym.crowd(mascot)}"
+    })
+
+  if gym.heads(:bleachers) > 0 { parts.push("Bleachers {gym.heads(:bleachers)}") }
+  "{parts.join(", ")}."
+}
+
 pub fn place_title(place: Place) -> Text {
   if place is :corner(mascot) { mascot.title } else { "Bleachers" }
 }

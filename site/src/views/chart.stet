@@ -1,9 +1,10 @@
 // The chart of migrations that ends a puzzle.
 import ../device
 import ../layout/flow { Flow, Lane }
-import ../minutes { place_title }
-import ../names { introduce }
+import ../minutes { head_count_words, minutes_of, place_title }
+import ../names { introduce, name_of }
 import ../rules/counts { Cause, Count }
+import ../rules/mascots { Mascot }
 import ../rules/meeting { Meeting }
 import ./portrait { Portrait, shirt_of, team_of }
 
@@ -41,7 +42,7 @@ pub view Chart(meeting: Meeting, followed: Int?) {
       width={@width}
       height={@height}
       role="img"
-      aria-label="Each student’s path from corner to corner. The minutes say the same in words."
+      aria-label="Each student’s path from corner to corner. The list that follows has each count."
     >
       for i in 1..@counts.size {
         <Heading
@@ -59,6 +60,22 @@ pub view Chart(meeting: Meeting, followed: Int?) {
       }
     </svg>
   </div>
+  <ChartInWords ballot={meeting.puzzle.corners()} counts={@counts} followed={followed}/>
+}
+
+// This is for a screen reader, which can't reach the minutes while the result is open.
+view ChartInWords(ballot: [Mascot], counts: [Count], followed: Int?) {
+  <ol class="sr-only">
+    for i, minute in minutes_of(counts) key i {
+      <li>"{minute.event} {minute.effect} {head_count_words(ballot, counts[i].gym)}"</li>
+    }
+  </ol>
+  <p class="sr-only" role="status">
+    if followed is some(student) {
+      places = counts.map(count => place_title(count.gym.places[student]))
+      "{name_of(student)}’s place at each count: {places.join(", ")}."
+    }
+  </p>
 }
 
 view LaneName(lane: Lane) {
