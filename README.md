@@ -37,7 +37,7 @@ It's written in Stet, whose pages are experimental. It has only been tried in Ch
 
     stet run --watch    # serves it at http://127.0.0.1:8080, and needs Node 22.15 or later
     stet prove          # proves the rules
-    stet test           # runs the tests, some of them in Chromium. --scripts times and measures the page too
+    stet test           # runs the tests, some in Chromium. --scripts times and measures the page too
     stet release        # writes the site to site/dist, to be served from the top of a site
 
 The page's address is `/`, and `/index.html` needn't show a puzzle.
@@ -70,7 +70,7 @@ ends it. A hint doesn't, nor does backing out of a merge, nor a ruling that has 
 - A run that comes back to the number it began from costs nothing, and leaves no line.
 - The exception to both is a run that has dissolved a corner which its last number alone would have
   spared. That's two rulings, one up and one down, until the minimum is raised far enough again. The
-  corner stays shut, which no one ruling can do, so pars and shared links stay true only at this price.
+  corner stays shut, which no one ruling can do, so this keeps pars and shared links true.
 - Raising the minimum in steps costs no more than going straight to the last number.
 - Undo takes back the whole run, even one that counts as two. After a run that comes back, it takes
   back the ruling before it.
@@ -212,6 +212,7 @@ Several of these use a plain model of the vote, rules/model.tests, which calls n
 - That a phone shows the head counts with the lists, and opens the chart at the win.
 - That names, head counts and crowns fit, and the page doesn't scroll sideways. test/fit.mjs measures
   ten screens at both text sizes, by mouse and by touch, and only in the fonts that its machine has.
+  It samples the widths, so run slow/fit.sh, which tries them all, after changing a style sheet.
 - All that's drawn or said: the banners, where students stand and walk, the arrows, the tables, the
   announcer, the words of a hint, the chart and the stars. Page tests read these back, and try double
   clicks, undoing in the middle of a count, resizing and random presses. One compares the banners with

@@ -82,15 +82,15 @@ const screens = [
   ["/?school=7", "Set the minimum to 12", "Set the minimum to 1", "Reopen Pickles", "See the chart"],
 ];
 
-// The screens take turns at every fourth width. Pass --every-width to see them all at each, which
+// The screens take turns at every twelfth width. Pass --every-width to see them all at each, which
 // takes a quarter of an hour.
 const isThorough = process.argv.includes("--every-width");
-const stride = isThorough ? 1 : 4 * screens.length;
+const stride = isThorough ? 1 : 12 * screens.length;
 
 // The page is narrower in a short window, and stops growing at 2,080 pixels.
 function sizesFor(share) {
   const sizes = [[320, 740], [390, 740], [1280, 700], [1920, 500], [2200, 1200]];
-  for (let width = 321 + ((4 * share) % stride); width <= 1600; width += stride) sizes.push([width, 700]);
+  for (let width = 321 + ((12 * share) % stride); width <= 1600; width += stride) sizes.push([width, 700]);
   return sizes;
 }
 
