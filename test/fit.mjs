@@ -83,7 +83,7 @@ const screens = [
 ];
 
 // The screens take turns at every twelfth width. Pass --every-width to see them all at each, which
-// takes a quarter of an hour.
+// takes about ten minutes.
 const isThorough = process.argv.includes("--every-width");
 const stride = isThorough ? 1 : 12 * screens.length;
 
