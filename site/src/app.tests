@@ -190,6 +190,16 @@ test "the links to all fourteen puzzles fit, and so do banners with pairs on the
   }
 }
 
+// The page narrows in a short window, which is where a second row would cost the most.
+test "the masthead keeps to one row on a laptop, however short its window" {
+  tab = open_puzzle(1)
+  for (width, height) in [(1101, 700), (1280, 700), (1366, 650), (1536, 600)] {
+    tab.resize(width, height)
+    links = tab.bounding_box(css("nav"))
+    expect tab.bounding_box(css(".extras")).y < links.y + links.height
+  }
+}
+
 test "the students find their places again when the window changes shape" {
   tab = open_puzzle(6)
   tab.resize(390, 800)

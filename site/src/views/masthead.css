@@ -10,11 +10,15 @@ header {
 h1 { margin: 0; color: var(--wall); font-size: 1.35rem; white-space: nowrap; }
 nav, .extras { display: flex; gap: 2px; }
 
+/* The links close ranks before the header wraps. */
+nav { flex: 1; max-width: 656px; }
+
 nav a {
+  flex: 1;
   position: relative;
   display: grid;
   justify-items: center;
-  padding: 3px 6px;
+  padding: 3px 1px;
   border-radius: 10px;
   font-size: 11px;
 }
@@ -24,12 +28,9 @@ nav a[aria-current] { background: white; box-shadow: inset 0 0 0 2px var(--prima
 .portrait { width: 32px; height: 32px; }
 
 /* The words grow with the browser's text size, and the row of pictures doesn't. */
-@media (max-width: calc(40em + 640px)) {
-  nav a { padding-inline: 1px; }
-}
-
 @media (max-width: calc(40em + 460px)) {
-  nav { order: 1; justify-content: space-between; width: 100%; }
+  nav { flex: none; order: 1; justify-content: space-between; width: 100%; max-width: none; }
+  nav a { flex: none; }
 }
 
 @media (max-width: 600px) {
