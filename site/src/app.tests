@@ -41,6 +41,21 @@ test "an address shows the puzzle that it names, or says that there's none" {
   expect tab.count(css("nav [aria-current]")) == if is_seven and name == "puzzle" { 1 } else { 0 }
 }
 
+test "a puzzle's address gives the page its title" {
+  expect open_tab("/?puzzle=3").title() == "Elect the Sloths · Corners of the Gym"
+}
+
+test "an address that names both a school and a puzzle goes by the school, even a damaged one" {
+  (address, heading) = each(
+    ("/?puzzle=3&school=7", "Elm Falls High"),
+    ("/?puzzle=3&merger=7", "Maple Falls High"),
+    ("/?merger=x&puzzle=3", "This gym is empty"),
+  )
+  tab = open_tab(address)
+  expect tab.texts(css("hgroup p, .empty h2")) == [heading]
+  expect tab.count(css("nav [aria-current]")) == 0
+}
+
 // The page's paper is cream on any device, so words in a dark device's colors can't be read on it.
 test "an unknown address has dark words on a device in dark mode" {
   tab = open_blank_tab()

@@ -1,6 +1,6 @@
 import test_tabs { BrowserTab, css, open_tab, wait }
 
-import ./playing { make, open_puzzle, rule, tallies, wait_for_count }
+import ./playing { announcement, make, open_puzzle, rule, tallies, wait_for_count }
 import ./puzzles/agenda { puzzles }
 import ./rules/model { Milestone }
 
@@ -37,6 +37,19 @@ test "an undersized corner dissolves at the opening, at no cost to the player" {
   tab = open_puzzle(5)
   expect tallies(tab) == "18 7 Dissolved 9 6 0"
   expect tab.is_visible("0 made") and tab.is_disabled("Undo")
+}
+
+test "the opening count can be skipped, and starting over doesn't play it again" {
+  tab = open_tab("/?puzzle=5")
+  expect tab.texts(css(".team-potatoes .tally")) == ["5"]
+  tab.click("Skip")
+  expect tallies(tab) == "18 7 Dissolved 9 6 0" and tab.is_visible("0 made")
+  expect tab.is_enabled("Hint") and tab.is_disabled("Undo")
+  rule(tab, "Close Bears")
+  tab.click("Start over")
+  expect tallies(tab) == "18 7 Dissolved 9 6 0" and not tab.is_visible("Skip")
+  expect announcement(tab)
+    == "The Potatoes dissolve, with 5 of the 6 they need. Off they go: 5 to the Bears."
 }
 
 test "a banner says how its corner was last shut" {

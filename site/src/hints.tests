@@ -43,6 +43,18 @@ test "a hint to merge points at the guest, and then at the host" {
   expect tab.name_of(css(".hinted")) == "Newts host Tigers"
 }
 
+test "a hint comes back when the player backs out of another merge" {
+  tab = open_puzzle(11)
+  tab.click("Hint")
+  tab.click("Merge Wolves")
+  expect announcement(tab).starts_with("Who will host the Wolves?")
+  expect tab.count(css(".hinted")) == 0
+  tab.click("Cancel merging Wolves")
+  expect announcement(tab)
+    == "Psst. You could merge the Tigers into the Newts. You’d need 1 more after that."
+  expect tab.name_of(css(".hinted")) == "Merge Tigers"
+}
+
 test "a hint may be to split" {
   tab = open_puzzle(11)
   merge(tab, :newts, :bears)

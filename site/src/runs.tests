@@ -123,6 +123,38 @@ test "a run is two rulings just while its last number would have spared a dissol
   }
 }
 
+test "a run that drops back from two rulings to one has no wait, and its press is announced" {
+  tab = open_puzzle(2)
+  tab.click(role(:tab, "Minutes"))
+  set_minimums(tab, [7, 4])
+  expect tab.is_visible("2 made")
+  expect tab.texts(css(".minutes li:last-child"))
+    == ["You set the minimum to 4. No open corner is short."]
+  tab.click("Set the minimum to 7")
+  expect tab.is_visible("1 made") and tab.is_enabled("Hint")
+  expect announcement(tab) == "You set the minimum to 7. No open corner is short."
+  expect minutes(tab) == [
+    "The meeting opens.",
+    "You set the minimum to 7.",
+    "The Tigers dissolve, with 3 of the 7 they need.",
+    "The Sharks dissolve, with 6 of the 7 they need.",
+  ]
+  expect tab.texts(css(".minutes .ruling"))
+    == ["You set the minimum to 7. That leaves 3 corners short."]
+}
+
+test "the chart has both rulings of a run that counts as two" {
+  tab = open_tab("/?school=7")
+  wait_for_count()
+  set_minimums(tab, [12, 1])
+  rule(tab, "Reopen Pickles")
+  expect tab.is_visible("The Pickles win!")
+  expect tallies(tab) == "Dissolved Dissolved 8 Dissolved Dissolved Dissolved 30"
+  expect chart(tab)
+    == "Minimum of 12 Wolves dissolve Sharks dissolve Pickles dissolve Dragons dissolve"
+      + " Tigers dissolve Bears dissolve Minimum of 1 Reopen Pickles"
+}
+
 test "raising the minimum and then lowering it doesn't beat par, or make par without a merge" {
   (address, peak, underdog, verdict) = each(
     ("/?school=7", 12, "Pickles", "with 3 rulings. Nobody could do it in fewer."),

@@ -23,6 +23,16 @@ test "students who are called back halfway turn around" {
   expect drawn_crowds(tab) == [7, 7, 4, 13, 8, 5, 0]
 }
 
+test "with reduced motion the students are there at once, but the player still waits" {
+  tab = open_puzzle(1)
+  tab.set_reduced_motion(true)
+  tab.click("Close Bears")
+  wait(200ms)
+  expect drawn_crowds(tab) == [0, 0, 12, 4, 0, 12, 0] and tab.is_disabled("Hint")
+  wait(1300ms)
+  expect tab.is_enabled("Hint")
+}
+
 test "the bleachers hold everyone when the last corner shuts" {
   tab = open_puzzle(1)
   for corner in ["Snails", "Sharks", "Bears", "Tigers"] { rule(tab, "Close {corner}") }

@@ -1,4 +1,4 @@
-import test_tabs { BrowserTab, css, wait }
+import test_tabs { BrowserTab, css, role, wait }
 
 import ../playing { merge, open_puzzle, rule }
 
@@ -23,6 +23,18 @@ test "a guest has its host's name in place of a head count" {
   tab.resize(390, 740)
   merge(tab, :tigers, :newts)
   expect head_counts(tab) == "Bears 12, Newts 11, Sharks 8, Tigers with Newts, Wolves 7"
+}
+
+test "a pair that has dissolved is told from one that stands, here and on the banners" {
+  tab = open_puzzle(11)
+  tab.resize(390, 740)
+  merge(tab, :tigers, :newts)
+  merge(tab, :wolves, :sharks)
+  rule(tab, "Set the minimum to 12")
+  expect head_counts(tab)
+    == "Bears 16, Newts Dissolved, Sharks 22, Tigers Dissolved, Wolves with Sharks"
+  expect tab.texts(css(".banner.team-wolves .tally")) == ["Guest"]
+  expect tab.texts(role(:status)).has("The Sharks are in the lead, with 22.")
 }
 
 test "the head counts are on the screen with the last list, even on a phone that's on its side" {

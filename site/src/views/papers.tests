@@ -23,6 +23,14 @@ test "a ranked list shows what's shut, and where its clique is" {
   expect ranking_in(tab, 3) == ["Dragons (here)", "Sloths", "Wolves"]
 }
 
+test "sorted by their ranked lists, the cliques follow the crowd into the order of their corners" {
+  tab = open_puzzle(1)
+  tab.click("Ranked list")
+  rule(tab, "Close Bears")
+  expect tab.texts(css("tbody tr > :first-child"))
+    == ["Wrestlers", "Swim team", "Garden club", "Chess club", "Football team", "Cheer squad"]
+}
+
 test "a guest stays on every list, which says whose corner it leads to" {
   tab = open_puzzle(11)
   merge(tab, :wolves, :bears)
