@@ -2,6 +2,7 @@ import test_tabs { BrowserTab, css, open_tab, wait }
 
 import ./playing { announcement, make, open_puzzle, rule, tallies, wait_for_count }
 import ./puzzles/agenda { puzzles }
+import ./rules/helpers { Choice, PuzzleIndex }
 import ./rules/model { Milestone }
 
 with test_tabs
@@ -141,8 +142,6 @@ test "the keyboard can find out that the principal's pick may still dissolve" {
   expect tab.is_visible("The principal’s pick can’t be closed, but it can dissolve.")
 }
 
-type PuzzleIndex = Int where 0 <= it < puzzles.size
-type Choice = Int where 0 <= it < 32
 type Step = make(Choice) | make_and_skip(Choice) | make_and_undo_midway(Choice) | undo | start_over
 
 fn expect_to_show(tab: BrowserTab, puzzle: Puzzle, history: [Milestone]) {

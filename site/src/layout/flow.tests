@@ -1,20 +1,11 @@
 import ../puzzles/agenda { puzzles }
-import ../rules/meeting { Meeting }
-import ../rules/rulings { choices }
-
-type PuzzleIndex = Int where 0 <= it < puzzles.size
-type Choice = Int where 0 <= it < 32
+import ../rules/helpers { Choice, PuzzleIndex, played_at_random }
 
 test "at every count, each thread is in its student's lane and clear of the others" (
   index: PuzzleIndex,
   picks: [Choice; 4],
 ) {
-  var meeting = Meeting(puzzles[index])
-  for pick in picks {
-    rulings = choices(meeting.puzzle, meeting.gym())
-    if not rulings.is_empty() { meeting.rule(rulings[pick % rulings.size]) }
-  }
-
+  meeting = played_at_random(puzzles[index], picks)
   flow = Flow(meeting.puzzle.corners(), meeting.counts())
   expect flow.columns.size == meeting.counts().size
   for i, count in meeting.counts() {

@@ -1,11 +1,8 @@
 import ../puzzles/agenda { puzzles }
+import ../rules/helpers { Choice, PuzzleIndex, played_at_random }
 import ../rules/meeting { Meeting }
 import ../rules/roll { Place }
-import ../rules/rulings { choices }
 import ./floor_plan { Berth, most_students }
-
-type PuzzleIndex = Int where 0 <= it < puzzles.size
-type Choice = Int where 0 <= it < 32
 
 // The place that a spot is in, going by the picture alone.
 fn apparent_place(plan: FloorPlan, spot: Point) -> Place {
@@ -21,12 +18,7 @@ test "everyone has a spot of their own, which is plainly in their place" (
   is_narrow: Bool,
   picks: [Choice; 4],
 ) {
-  var meeting = Meeting(puzzles[index])
-  for pick in picks {
-    rulings = choices(meeting.puzzle, meeting.gym())
-    if not rulings.is_empty() { meeting.rule(rulings[pick % rulings.size]) }
-  }
-
+  meeting = played_at_random(puzzles[index], picks)
   plan = FloorPlan(meeting.puzzle.corners(), is_narrow)
   spots = spots_after(plan, meeting.counts())
   expect spots.map(spot => apparent_place(plan, spot)) == meeting.gym().places

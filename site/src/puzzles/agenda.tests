@@ -1,9 +1,9 @@
 import ../names { name_of }
 import ../rules/counts { Ruling }
+import ../rules/helpers { merge, played }
 import ../rules/mascots { Mascot }
 import ../rules/meeting { Meeting }
 import ../rules/model
-import ../rules/pairs { Pair }
 import ../rules/solver { shortest_plan }
 
 // These were found by a separate program, which shares no code with the page.
@@ -26,8 +26,6 @@ pub const solutions: List<List<Ruling>> = [
     merge(:tigers, :socks),
   ],
 ]
-
-fn merge(guest: Mascot, host: Mascot) -> Ruling { :merge(Pair { guest, host }) }
 
 test "each puzzle can be won in par, and no faster" {
   index = each(0..puzzles.size)
@@ -88,12 +86,6 @@ fn puzzle_that_says(words: Str) -> Puzzle {
 fn every_best_plan(puzzle: Puzzle, fits: fn([Ruling]) -> Bool) -> Bool {
   plans = best_plans(puzzle)
   not plans.is_empty() and plans.all(plan => fits(plan))
-}
-
-fn played(puzzle: Puzzle, plan: [Ruling]) -> Meeting {
-  var meeting = Meeting(puzzle)
-  for ruling in plan { expect meeting.rule(ruling) }
-  meeting
 }
 
 fn dissolves(meeting: Meeting, mascot: Mascot) -> Bool {

@@ -1,7 +1,43 @@
+// Puzzles, meetings and generated inputs that the tests share. Page tests also have playing.tests.
+import ../puzzles/agenda { puzzles }
+import ./counts { Ruling }
 import ./gym { Minimum }
 import ./mascots { Mascot }
+import ./meeting { Meeting }
+import ./pairs { Pair }
 import ./puzzle { Clique, Puzzle }
 import ./roll { Roll, Student }
+import ./rulings { choices }
+
+pub type PuzzleIndex = Int where 0 <= it < puzzles.size
+
+// A generated number that picks one of the rulings that are in order.
+pub type Choice = Int where 0 <= it < 32
+
+pub fn merge(guest: Mascot, host: Mascot) -> Ruling { :merge(Pair { guest, host }) }
+
+// The meeting after these rulings, each of which has to be taken.
+pub fn played(puzzle: Puzzle, plan: [Ruling]) -> Meeting {
+  var meeting = Meeting(puzzle)
+  for ruling in plan { expect meeting.rule(ruling) }
+  meeting
+}
+
+// The meeting after a ruling for each pick, or fewer if the vote is won first.
+pub fn played_at_random(puzzle: Puzzle, picks: [Choice]) -> Meeting {
+  var meeting = Meeting(puzzle)
+  for pick in picks {
+    rulings = choices(puzzle, meeting.gym())
+    if not rulings.is_empty() { expect meeting.rule(rulings[pick % rulings.size]) }
+  }
+
+  meeting
+}
+
+// The crowd of each mascot on the ballot, in alphabetical order.
+pub fn crowds(meeting: Meeting) -> List<Int> {
+  meeting.puzzle.corners().map(mascot => meeting.gym().crowd(mascot))
+}
 
 // A roll of independent students, from pairs of how many there are and the list that they share.
 pub fn roll_of(ballots: [(Int, List<Mascot>)]) -> Frozen<Roll> {

@@ -1,19 +1,15 @@
 import ../puzzles/agenda { puzzles }
 import ./gym { Minimum }
-import ./helpers { Sketch, small_puzzle }
+import ./helpers { Choice, Sketch, crowds, small_puzzle }
 import ./model { Milestone, Position }
 import ./rulings { choices }
-
-// The crowds of the Bears, the Sharks, the Snails and the Tigers.
-fn crowds(meeting: Meeting) -> List<Int> {
-  meeting.puzzle.corners().map(mascot => meeting.gym().crowd(mascot))
-}
 
 test "followers who outnumber their clique form a chain" {
   expect small_puzzle().roll().students[16..].map(student => student.friend) == [none, 16, 17]
   expect small_puzzle().clique_numbers()[15..] == [2, 3, 3, 3]
 }
 
+// The small puzzle's crowds are those of the Bears, the Sharks, the Snails and the Tigers.
 test "closing a corner sends its crowd on, and reopening it brings them back" {
   var meeting = Meeting(small_puzzle())
   meeting.rule(:close(:bears))
@@ -114,7 +110,6 @@ test "any small puzzle matches the model, wherever it can be taken" (sketch: Ske
   expect_to_match_model(sketch.puzzle())
 }
 
-type Choice = Int where 0 <= it < 32
 type Press = minimum(Minimum) | any_ruling(Choice) | undo
 
 fn expect_to_count_as_model(puzzle: Puzzle, presses: [Press]) {

@@ -1,4 +1,4 @@
-import ./helpers { Sketch, small_puzzle }
+import ./helpers { Choice, Sketch, played_at_random, small_puzzle }
 import ./model
 import ./puzzle { Clique }
 
@@ -30,14 +30,8 @@ fn can_win_within(meeting: Meeting, limit: Int) -> Bool {
   })
 }
 
-type Choice = Int where 0 <= it < 14
-
 test "from any position, the plan wins and nothing shorter does" (picks: List<Choice>) {
-  var meeting = Meeting(small_puzzle())
-  for pick in picks {
-    if choices(meeting.puzzle, meeting.gym()).get(pick) is some(ruling) { meeting.rule(ruling) }
-  }
-
+  var meeting = played_at_random(small_puzzle(), picks)
   plan = shortest_plan(meeting.puzzle, meeting.gym()) else panic("this puzzle can always be won")
   if plan.size > 0 { expect not can_win_within(meeting, plan.size - 1) }
   for ruling in plan { expect meeting.rule(ruling) }
