@@ -1,7 +1,7 @@
 import test_tabs { css, open_blank_tab, open_tab }
 
 import ./playing {
-  drawn_crowds, merge, open_puzzle, play, rule, take_hint, tallies, wait_for_count,
+  drawn_crowds, merge, open_page, open_puzzle, play, rule, take_hint, tallies, wait_for_count,
 }
 import ./puzzles/agenda { solutions }
 
@@ -98,9 +98,7 @@ test "a link that was sent to a friend shows the school that it always has" {
     ("-9223372036854775808", "Cedar Hill High", "Toasters", "12 5 8 10 6 5 0"),
   )
 
-  tab = open_tab("/?school={number}")
-  tab.set_frame_rate(4)
-  wait_for_count()
+  tab = open_page("/?school={number}")
   expect tab.texts(css(".brief hgroup")) == ["{title} Elect the {underdog}"]
   expect tallies(tab) == crowds
 }

@@ -1,6 +1,6 @@
-import test_tabs { BrowserTab, css, open_tab, wait }
+import test_tabs { BrowserTab, css, wait }
 
-import ./playing { announcement, make, open_puzzle, rule, tallies, wait_for_count }
+import ./playing { announcement, make, open_puzzle, rule, start_opening, tallies, wait_for_count }
 import ./puzzles/agenda { puzzles }
 import ./rules/helpers { Choice, PuzzleIndex }
 import ./rules/model { Milestone }
@@ -41,7 +41,7 @@ test "an undersized corner dissolves at the opening, at no cost to the player" {
 }
 
 test "the opening count can be skipped, and starting over doesn't play it again" {
-  tab = open_tab("/?puzzle=5")
+  tab = start_opening("/?puzzle=5")
   expect tab.texts(css(".team-potatoes .tally")) == ["5"]
   tab.click("Skip")
   expect tallies(tab) == "18 7 Dissolved 9 6 0" and tab.is_visible("0 made")
@@ -96,8 +96,7 @@ test "undo takes back one ruling, and starting over takes back all" {
 type Stage = opening_count | hinted | counting | won
 
 test "pressing a dimmed button changes nothing, at any stage of a meeting" {
-  tab = open_tab("/?puzzle=5")
-  tab.set_frame_rate(4)
+  tab = start_opening("/?puzzle=5")
   stage = each(Stage.all)
   if stage != :opening_count { wait_for_count() }
   match stage {

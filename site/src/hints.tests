@@ -1,6 +1,8 @@
 import test_tabs { css }
 
-import ./playing { announcement, merge, open_puzzle, rule, take_hint, wait_for_count }
+import ./playing {
+  announcement, click_and_wait, merge, open_puzzle, rule, take_hint, wait_for_count,
+}
 import ./puzzles/agenda { puzzles }
 import ./puzzles/schools { school }
 import ./rules/gym { Minimum }
@@ -106,7 +108,7 @@ test "a hint doesn't end a run, and goes on with it for three stars" {
   rule(tab, "Set the minimum to 4")
   tab.click("Hint")
   expect announcement(tab) == "Psst. You could set the minimum to 8. That wins."
-  rule(tab, css(".hinted"))
+  click_and_wait(tab, css(".hinted"))
   expect tab.count(css("dialog .earned")) == 3
 }
 

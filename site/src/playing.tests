@@ -5,19 +5,35 @@ import ./rules/counts { Ruling }
 import ./rules/mascots { Mascot }
 import ./rules/pairs { Pair }
 
-pub fn open_puzzle(number: Int) -> BrowserTab {
-  tab = open_tab("/?puzzle={number}")
+// A wait takes no real time, but each frame of a walk in it still has to be drawn. Tests mostly
+// look at where a walk ends, so a few frames a second are enough, and are much quicker.
+pub fn start_opening(address: Str) -> BrowserTab {
+  tab = open_tab(address)
   tab.set_frame_rate(4)
+  tab
+}
+
+// Opens the page, and waits until its opening count is over.
+pub fn open_page(address: Str) -> BrowserTab {
+  tab = start_opening(address)
   wait_for_count()
   tab
 }
 
+pub fn open_puzzle(number: Int) -> BrowserTab { open_page("/?puzzle={number}") }
+
 // This is longer than the slowest count, in which all six corners dissolve.
 pub fn wait_for_count() { wait(15s) }
 
-pub fn rule(tab: BrowserTab, button: Str) {
-  tab.click(button)
+pub fn click_and_wait(tab: BrowserTab, target: Str) {
+  tab.click(target)
   wait_for_count()
+}
+
+// Makes a ruling that takes one press, by the name of its button, and waits for the count.
+pub fn rule(tab: BrowserTab, button: Str) {
+  expect ["Close ", "Reopen ", "Set the minimum ", "Split "].any(verb => button.starts_with(verb))
+  click_and_wait(tab, button)
 }
 
 // Presses the ruling's button, or its two if it's a merge, and doesn't wait for the count.

@@ -1,6 +1,6 @@
 import test_tabs { BrowserTab, css, open_tab, wait }
 
-import ./playing { open_puzzle, play, rule, tallies, wait_for_count }
+import ./playing { open_puzzle, play, rule, start_opening, tallies, wait_for_count }
 import ./puzzles/agenda { puzzles, solutions }
 
 with test_tabs
@@ -51,8 +51,7 @@ test "a puzzle keeps its best score, which a worse one doesn't replace" {
 }
 
 test "the page opens at the first puzzle that hasn't been won, and stays there through the win" {
-  tab = open_tab("/")
-  tab.set_frame_rate(4)
+  tab = start_opening("/")
   rule(tab, "Close Sharks")
   expect tab.is_visible("The Snails win!")
   tab.reload()

@@ -1,7 +1,9 @@
 // Runs of changes to the minimum, as the player sees them.
-import test_tabs { BrowserTab, css, open_tab, role, wait }
+import test_tabs { BrowserTab, css, role, wait }
 
-import ./playing { announcement, merge, open_puzzle, rule, student_spot, tallies, wait_for_count }
+import ./playing {
+  announcement, click_and_wait, merge, open_page, open_puzzle, rule, student_spot, tallies,
+}
 
 with test_tabs
 
@@ -105,7 +107,7 @@ test "backing out of a merge doesn't end a run" {
 test "a ruling that has been undone doesn't end a run" {
   tab = open_puzzle(2)
   for button in ["Set the minimum to 4", "Close Sharks", "Undo", "Set the minimum to 8"] {
-    rule(tab, button)
+    click_and_wait(tab, button)
   }
 
   expect tab.is_visible("The Pigeons win!") and tab.is_visible("1 made")
@@ -144,8 +146,7 @@ test "a run that drops back from two rulings to one has no wait, and its press i
 }
 
 test "the chart has both rulings of a run that counts as two" {
-  tab = open_tab("/?school=7")
-  wait_for_count()
+  tab = open_page("/?school=7")
   set_minimums(tab, [12, 1])
   rule(tab, "Reopen Pickles")
   expect tab.is_visible("The Pickles win!")
@@ -160,9 +161,7 @@ test "raising the minimum and then lowering it doesn't beat par, or make par wit
     ("/?school=7", 12, "Pickles", "with 3 rulings. Nobody could do it in fewer."),
     ("/?merger=78", 9, "Jellyfish", "with 3 rulings. It can be done in 2."),
   )
-  tab = open_tab(address)
-  tab.set_frame_rate(4)
-  wait_for_count()
+  tab = open_page(address)
 
   // Both schools open with a minimum of 2.
   set_minimums(tab, [peak, each(1, 2)])

@@ -1,13 +1,12 @@
 // Where the page is scrolled to, on a screen that can't show all of it.
-import test_tabs { BrowserTab, css, open_tab, wait }
+import test_tabs { BrowserTab, css, wait }
 
-import ./playing { rule, take_hint, wait_for_count }
+import ./playing { click_and_wait, rule, start_opening, take_hint, wait_for_count }
 
 with test_tabs
 
 fn open_on_phone(address: Str) -> BrowserTab {
-  tab = open_tab(address)
-  tab.set_frame_rate(4)
+  tab = start_opening(address)
   tab.resize(390, 740)
   wait_for_count()
   tab
@@ -23,7 +22,7 @@ test "on a phone, the next puzzle opens with its underdog and its story in view"
   expect scrolled(tab) == 400.0
   wait_for_count()
   expect tab.is_visible("The Pigeons win!")
-  rule(tab, "Next puzzle")
+  click_and_wait(tab, "Next puzzle")
   expect tab.is_visible("Elect the Sloths") and scrolled(tab) == 0.0
   story = tab.bounding_box(css(".story"))
   expect story.y + story.height <= 740.0
@@ -37,7 +36,7 @@ test "on a phone, another school opens at the top" {
   }
 
   expect tab.is_visible("The Pickles win!") and tab.is_visible("3 made") and scrolled(tab) > 0.0
-  rule(tab, css("dialog button", text: "Another school"))
+  click_and_wait(tab, css("dialog button", text: "Another school"))
   expect tab.address() != "/?school=7" and scrolled(tab) == 0.0
 }
 
@@ -89,7 +88,7 @@ test "nothing that's done within a puzzle moves the page, even during a count" {
 test "the browser's Back returns to where the page was left" {
   tab = open_on_phone("/?puzzle=2")
   tab.scroll_by(css("html"), 0.0, 400.0)
-  for button in ["Set the minimum to 8", "Next puzzle"] { rule(tab, button) }
+  for button in ["Set the minimum to 8", "Next puzzle"] { click_and_wait(tab, button) }
   tab.back()
   wait_for_count()
   expect tab.is_visible("Elect the Pigeons") and scrolled(tab) > 390.0

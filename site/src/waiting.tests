@@ -60,6 +60,8 @@ test "any ruling makes the player wait just if someone moves or a corner dissolv
   )
   puzzle = puzzles[number - 1]
   tab = open_puzzle(number)
+
+  // This sits through a count for every ruling and looks at no walk, so it draws even fewer frames.
   tab.set_frame_rate(1)
   var position = model.opening(puzzle)
   if lead_up is some(first) { position = model.after(puzzle, position, first) }
