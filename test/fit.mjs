@@ -1,6 +1,7 @@
 #!/usr/bin/env node
 // Everything has to be whole at the usual text size and at Large, from 320 pixels up. A page test
-// can't change the browser's text size, so this measures the built site in Chromium.
+// can't change the browser's text size, so this measures the built site in Chromium. It holds every
+// screen below to the same general checks. A case about one thing goes in site/src/fit.tests.
 import { launch } from "./support/chromium.mjs";
 
 // This runs in the page, and lists what's wrong with it.

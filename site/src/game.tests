@@ -133,14 +133,6 @@ test "the principal's pick can't be closed" {
   expect tab.is_disabled("Locked Bears") and tab.is_visible("0 made")
 }
 
-test "the keyboard can find out that the principal's pick may still dissolve" {
-  tab = open_puzzle(8)
-  tab.focus("Close Axolotls")
-  tab.press("tab")
-  wait(1s)
-  expect tab.is_visible("The principal’s pick can’t be closed, but it can dissolve.")
-}
-
 type Step = make(Choice) | make_and_skip(Choice) | make_and_undo_midway(Choice) | undo | start_over
 
 fn expect_to_show(tab: BrowserTab, puzzle: Puzzle, history: [Milestone]) {

@@ -1,6 +1,6 @@
 import test_tabs { BrowserTab, css, open_tab, wait }
 
-import ./playing { open_puzzle, play, rule, start_opening, tallies, wait_for_count }
+import ./playing { open_puzzle, play, rule, start_opening, take_hint, tallies, wait_for_count }
 import ./puzzles/agenda { puzzles, solutions }
 
 with test_tabs
@@ -141,4 +141,16 @@ test "puzzle 10 offers no merge, and leads on to one that does" {
   play(tab, solutions[9])
   tab.click("Next puzzle")
   expect tab.is_visible("Elect the Newts") and tab.count(css(".merger")) == 5
+}
+
+test "a win at another school earns no stars in the numbered puzzles" {
+  tab = open_puzzle(1)
+  kind = each("school", "merger")
+  tab.visit("/?{kind}=7")
+  wait_for_count()
+  while tab.count(css("dialog")) == 0 { take_hint(tab) }
+
+  expect tab.count(css("dialog .earned")) == 3 and tab.count(css("nav .earned")) == 0
+  tab.click(css("dialog button", text: "Another school"))
+  expect tab.address().starts_with("/?{kind}=") and tab.is_visible("0 made")
 }

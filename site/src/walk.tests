@@ -33,6 +33,15 @@ test "with reduced motion the students are there at once, but the player still w
   expect tab.is_enabled("Hint")
 }
 
+test "the students find their places again when the window changes shape" {
+  tab = open_puzzle(6)
+  tab.resize(390, 800)
+  rule(tab, "Close Dragons")
+  tab.resize(1280, 800)
+  wait_for_count()
+  expect drawn_crowds(tab) == [7, 0, 7, 13, 8, 5, 4]
+}
+
 test "the bleachers hold everyone when the last corner shuts" {
   tab = open_puzzle(1)
   for corner in ["Snails", "Sharks", "Bears", "Tigers"] { rule(tab, "Close {corner}") }

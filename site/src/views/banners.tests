@@ -1,7 +1,6 @@
 import test_tabs { BrowserTab, css, open_blank_tab, wait }
 
 import ../playing { announcement, drawn_crowds, merge, open_puzzle, rule, tallies, wait_for_count }
-import ../puzzles/agenda { puzzles }
 
 with test_tabs
 
@@ -138,23 +137,4 @@ test "an underdog that's a guest of the leader hasn't won" {
   expect tallies(tab) == "19 Guest 8 4 7 0" and tab.count(css("dialog")) == 0
   expect tab.count(css(".team-bears .tally svg")) == 1 and tab.count(css(".tally svg")) == 1
   expect tab.is_enabled("Split Newts") and not tab.is_visible("Close Newts")
-}
-
-// Between them the puzzles have every mascot.
-test "on a phone, every name fits inside its banner" {
-  set_time_limit(120s)
-  tab = open_puzzle(each(1..=puzzles.size))
-  for width in [320, 360, 390, 400] {
-    tab.resize(width, 740)
-    expect not tab.overflows_horizontally(css(".banner h3"))
-  }
-}
-
-test "on the narrowest phone, a partner's name and the word Dissolved fit too" {
-  tab = open_puzzle(14)
-  tab.resize(320, 740)
-  merge(tab, :wolves, :dragons)
-  rule(tab, "Set the minimum to 4")
-  expect tab.is_visible("Wolves with Dragons") and tallies(tab).contains("Dissolved")
-  expect not tab.overflows_horizontally(css(".banner > *"))
 }
