@@ -1,7 +1,6 @@
-// The state of the puzzle that's being played. The meeting settles a ruling all at once, and this
-// shows its counts one after another, so that the player can follow them.
+// The state of the puzzle that's being played.
 import ./hints { Hint, hint_for }
-import ./minutes { Minute, minute_of, minutes_of }
+import ./playback { playback }
 import ./rules/counts { Ruling }
 import ./rules/gym { Minimum }
 import ./rules/mascots { Mascot }
@@ -9,10 +8,6 @@ import ./rules/meeting { Meeting }
 import ./rules/migrations { Migration, first_wave }
 import ./rules/pairs { Pair }
 import ./rules/puzzle { Puzzle }
-import ./rules/rulings { round_of }
-
-pub const walking_time = 1200ms
-const warning_time = 600ms
 
 // A button that makes a ruling. A `corner` closes, reopens or splits its mascot. A merge takes two
 // presses, on the guest's `merger` and then on the host's.
@@ -22,8 +17,8 @@ pub type Control = corner(Mascot) | merger(Mascot) | minimum(Minimum)
 // stay to watch its counts.
 pub helper game(puzzle: Puzzle, on.win: Int) {
   pub var meeting = Meeting(puzzle)
+  pub live shown = playback(@meeting.rounds[0])
   pub var hint: Hint? = none
-  var shown_count = 1
 
   // The guest that has been picked for a merge, and is waiting for a host.
   pub var picked: Mascot? = none
@@ -34,45 +29,12 @@ pub helper game(puzzle: Puzzle, on.win: Int) {
   // The button that has the pointer or the focus. Its ruling can change while it does.
   var considered: Control? = none
 
-  live all_counts = @meeting.counts()
-  pub live counts = @all_counts[..@shown_count].list()
-  pub live gym = @counts[@shown_count - 1].gym
-
-  // Every press is announced, though one in a run has no line of its own in the minutes.
-  var just_ruled: Minute? = none
-
-  pub live news =
-    @just_ruled else minutes_of(@counts).last() else panic("a meeting has its opening count")
-
-  // The corner that dissolves at the next count.
-  pub live doomed = if @all_counts.get(@shown_count)?.cause is some(:dissolved(mascot)) {
-    some(mascot)
-  } else {
-    none
-  }
-
+  pub live gym = @shown.gym
   pub live has_ruled = @meeting.rulings_made() > 0
-  pub live is_counting = show_counts.running
-  pub live awaits_ruling = not @is_counting and not @meeting.is_won()
-  pub live is_won = @meeting.is_won() and not @is_counting
+  pub live awaits_ruling = not @shown.is_counting and not @meeting.is_won()
+  pub live is_won = @meeting.is_won() and not @shown.is_counting
 
   pub live forecast: List<Migration> = @considered.map(control => forecast_of(control)) else []
-
-  task open_meeting {
-    if @doomed is not none { show_counts() }
-  }
-
-  action show_counts() {
-    restart if running
-
-    await sleep(walking_time)
-    while @shown_count < @all_counts.size {
-      await sleep(warning_time)
-      @shown_count += 1
-      @just_ruled = none
-      await sleep(walking_time)
-    }
-  }
 
   // This is none if the button would only pick a guest, or back out.
   fn ruling_of(control: Control) -> Ruling? {
@@ -91,7 +53,7 @@ pub helper game(puzzle: Puzzle, on.win: Int) {
   // Nor is any but a merge while a guest is picked, so that missing the host's button costs
   // nothing.
   pub fn allows(control: Control) -> Bool {
-    if @is_counting { return false }
+    if @shown.is_counting { return false }
 
     if ruling_of(control) is some(ruling) {
       (@picked is none or ruling is :merge(_)) and @meeting.allows(ruling)
@@ -128,20 +90,16 @@ pub helper game(puzzle: Puzzle, on.win: Int) {
   }
 
   fn rule(ruling: Ruling) {
-    round = round_of(ruling, @gym)
-    @just_ruled = minute_of(@gym, round.counts[0])
     @meeting.rule(ruling)
+    @shown.show_ruling(ruling, @meeting)
     @considered = none
+    forget_plans()
+    if @meeting.is_won() { on.win(@meeting.rulings_made()) }
+  }
+
+  fn forget_plans() {
     @picked = none
     @hint = none
-
-    // A run rewrites its earlier counts, so this goes by the recounts that are yet to be seen.
-    @shown_count = @all_counts.size - (round.counts.size - 1)
-
-    // Any other ruling moves someone or dissolves a corner, which the player has to see first.
-    is_uneventful = round.sets_minimum() and round.counts.size == 1
-    if not is_uneventful { show_counts() }
-    if @meeting.is_won() { on.win(@meeting.rulings_made()) }
   }
 
   pub fn back_out() { @picked = none }
@@ -157,25 +115,24 @@ pub helper game(puzzle: Puzzle, on.win: Int) {
 
   pub fn shine_on(clique: Int?) { @spotlight = clique }
 
-  pub fn skip_to_outcome() {
-    show_counts.stop()
-    @picked = none
-    @hint = none
-    @just_ruled = none
-    @shown_count = @all_counts.size
-  }
+  pub fn skip() { @shown.show_outcome(@meeting) }
 
   pub fn undo() {
     if not @has_ruled { return }
 
     @meeting.undo()
-    skip_to_outcome()
+    show_rewound()
   }
 
   pub fn start_over() {
     if not @has_ruled { return }
 
     @meeting = Meeting(puzzle)
-    skip_to_outcome()
+    show_rewound()
+  }
+
+  fn show_rewound() {
+    @shown.show_outcome(@meeting)
+    forget_plans()
   }
 }

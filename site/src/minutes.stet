@@ -9,7 +9,13 @@ import ./rules/roll { Place }
 pub data Minute { event: Text, effect: Text, is_ruling: Bool = false }
 
 pub fn minutes_of(counts: [Count]) -> List<Minute> {
-  List.filled_by(counts.size, i => minute_of(counts[max(0, i - 1)].gym, counts[i]))
+  List.filled_by(counts.size, i => minute_at(counts, i))
+}
+
+pub fn latest_minute(counts: [Count]) -> Minute { minute_at(counts, counts.size - 1) }
+
+fn minute_at(counts: [Count], at: Int) -> Minute {
+  minute_of(counts[max(0, at - 1)].gym, counts[at])
 }
 
 pub fn minute_of(before: Gym, count: Count) -> Minute {

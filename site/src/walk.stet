@@ -1,8 +1,8 @@
 import ./device
-import ./game { walking_time }
 import ./layout/floor_plan { FloorPlan }
 import ./layout/point { Point }
 import ./layout/walking { spots_between }
+import ./playback { walking_time }
 import ./rules/roll { Student }
 
 // Moves the students to their spots, frame by frame. They begin on the bleachers, and if their

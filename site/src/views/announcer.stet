@@ -18,14 +18,14 @@ pub view Announcer(game: game, on.show_result) {
         <b>"Psst."</b>
         " {hint.advice}"
       } else {
-        <b>{game.news.event}</b>
-        " {game.news.effect}"
+        <b>{game.shown.news.event}</b>
+        " {game.shown.news.effect}"
       }
     </p>
     if game.is_won {
       <button on.click={on.show_result()}><Icon name={icons.chart_spline}/>"See the chart"</button>
-    } else if game.doomed is not none {
-      <button on.click={game.skip_to_outcome()}><Icon name={icons.fast_forward}/>"Skip"</button>
+    } else if game.shown.doomed is not none {
+      <button on.click={game.skip()}><Icon name={icons.fast_forward}/>"Skip"</button>
     }
   </div>
 }

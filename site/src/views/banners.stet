@@ -37,7 +37,7 @@ view Bunting() {
 
 view Banner(game: game, mascot: Mascot, column: Int) {
   live is_open = game.gym.open.has(mascot)
-  live is_doomed = game.doomed == (game.gym.host_of(mascot) else mascot)
+  live is_doomed = game.shown.doomed == (game.gym.host_of(mascot) else mascot)
   live allows_merging = game.meeting.puzzle.allows_merging
 
   <section
@@ -50,7 +50,7 @@ view Banner(game: game, mascot: Mascot, column: Int) {
   >
     <Portrait mascot={mascot} class="portrait"/>
     <h3>{mascot.title}</h3>
-    if why_uncounted(game.counts, mascot) is some(reason) {
+    if why_uncounted(game.shown.counts, mascot) is some(reason) {
       <p class="tally"><small>{reason}</small></p>
     } else {
       <p class="tally">

@@ -12,7 +12,7 @@ import ./forecast { Forecast }
 
 pub view Floor(game: game) {
   live plan = FloorPlan(game.meeting.puzzle.corners(), device.is_narrow)
-  live crowd = walk(@plan, game.gym.roll.students, spots_after(@plan, game.counts))
+  live crowd = walk(@plan, game.gym.roll.students, spots_after(@plan, game.shown.counts))
 
   <div class="gym">
     <p class="sr-only" role="status">{lead_words(game.gym)}</p>

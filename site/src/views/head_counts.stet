@@ -11,7 +11,7 @@ pub view HeadCounts(game: game) {
         <span>{mascot.title}</span>
         if game.gym.host_of(mascot) is some(host) {
           <small>"with {host.title}"</small>
-        } else if why_uncounted(game.counts, mascot) is some(reason) {
+        } else if why_uncounted(game.shown.counts, mascot) is some(reason) {
           <small>{reason}</small>
         } else {
           <b>"{game.gym.crowd(mascot)}"</b>

@@ -37,7 +37,7 @@ pub view Papers(game: game) {
       match @paper {
         :cliques => <Cliques game={game}/>
         :students => <Students game={game}/>
-        :minutes => <Minutes minutes={minutes_of(game.counts)}/>
+        :minutes => <Minutes minutes={minutes_of(game.shown.counts)}/>
       }
     </tabs.Panel>
   </section>
