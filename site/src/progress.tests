@@ -137,10 +137,10 @@ test "with every puzzle won the page opens at the first" {
 
 test "puzzle 10 offers no merge, and leads on to one that does" {
   tab = open_puzzle(10)
-  expect tab.count(css(".merger")) == 0
+  expect tab.count(css(".merge")) == 0
   play(tab, solutions[9])
   tab.click("Next puzzle")
-  expect tab.is_visible("Elect the Newts") and tab.count(css(".merger")) == 5
+  expect tab.is_visible("Elect the Newts") and tab.count(css(".merge")) == 5
 }
 
 test "a win at another school earns no stars in the numbered puzzles" {

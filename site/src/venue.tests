@@ -89,10 +89,10 @@ test "another school allows merging just if the puzzle before it did" {
 
   tab = open_tab(address)
   is_merger = kind == "merger"
-  expect (tab.count(css(".merger")) > 0) == is_merger
+  expect (tab.count(css(".merge")) > 0) == is_merger
   tab.click("Another school")
   expect tab.address().starts_with("/?{kind}=")
-  expect tab.count(css(".merger")) == if is_merger { 6 } else { 0 }
+  expect tab.count(css(".merge")) == if is_merger { 6 } else { 0 }
 }
 
 test "the last puzzle leads on to a merger school" {

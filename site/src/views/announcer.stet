@@ -11,10 +11,10 @@ pub view Announcer(game: game, on.show_result) {
         <b>
           "The {game.meeting.puzzle.underdog.title} have the biggest crowd, and the vote is over!"
         </b>
-      } else if game.picked is some(guest) {
+      } else if game.buttons.picked is some(guest) {
         <b>"Who will host the {guest.title}?"</b>
         " Pick a bigger corner, or cancel for free."
-      } else if game.hint is some(hint) {
+      } else if game.buttons.hint is some(hint) {
         <b>"Psst."</b>
         " {hint.advice}"
       } else {

@@ -41,9 +41,9 @@ h3 { grid-area: name; margin: 0; font-size: 0.9rem; line-height: 1.2; }
 .locked { gap: 4px; padding-inline: 4px; border-color: transparent; background: none; box-shadow: none; opacity: 1; font-size: 0.85rem; }
 
 /* The two buttons have a fixed size, so that nothing shifts as their words change. */
-.merging { grid-template: "portrait name button" 1.7rem "portrait tally merger" 1.7rem / auto minmax(0, 1fr) 4.9rem; row-gap: 3px; }
+.merging { grid-template: "portrait name button" 1.7rem "portrait tally merge" 1.7rem / auto minmax(0, 1fr) 4.9rem; row-gap: 3px; }
 .merging .control { height: 100%; min-height: 0; padding: 0; }
-.merger { grid-area: merger; }
+.merge { grid-area: merge; }
 .offered[aria-disabled="false"]:not(:global(.hinted)) { border-color: var(--wall); background: var(--wall); color: white; }
 .partner { gap: 3px; border-color: transparent; background: none; box-shadow: none; opacity: 1; font-size: 0.72rem; line-height: 1.05; text-align: start; white-space: normal; }
 .companion { flex: none; width: 24px; height: 24px; }
@@ -83,19 +83,19 @@ h3 { grid-area: name; margin: 0; font-size: 0.9rem; line-height: 1.2; }
   .tally small { font-size: clamp(0.68rem, 2cqi, 0.8rem); }
   .control { margin-top: 2px; padding-inline: 0; }
 
-  .merging { grid-template: "portrait name name" auto "portrait tally tally" auto "button button merger" 2.2rem / auto minmax(0, 1fr) 50%; row-gap: 0; }
+  .merging { grid-template: "portrait name name" auto "portrait tally tally" auto "button button merge" 2.2rem / auto minmax(0, 1fr) 50%; row-gap: 0; }
   .merging .control { height: 2rem; }
 }
 
 @container gym (max-width: calc(20rem + 272px)) {
-  .merging { grid-template: "portrait name" auto "portrait tally" auto "button button" 2.2rem "merger merger" 2.2rem / auto minmax(0, 1fr); }
+  .merging { grid-template: "portrait name" auto "portrait tally" auto "button button" 2.2rem "merge merge" 2.2rem / auto minmax(0, 1fr); }
 }
 
 /* There's no room here for a long name beside the portrait, so it has a row of its own. From here
    down, what's in a banner shrinks with it, but the crown doesn't. */
 @container gym (max-width: 23.125rem) {
   .banner { grid-template: "name name" auto "portrait tally" auto "button button" auto / auto minmax(0, 1fr); column-gap: 2px; padding-inline: 5px; }
-  .merging { grid-template: "name name" auto "portrait tally" auto "button button" 2.2rem "merger merger" 2.2rem / auto minmax(0, 1fr); }
+  .merging { grid-template: "name name" auto "portrait tally" auto "button button" 2.2rem "merge merge" 2.2rem / auto minmax(0, 1fr); }
   .portrait { width: 7cqi; }
   h3 { font-size: min(0.72rem, 4.6cqi); }
   .tally { gap: 2px; }

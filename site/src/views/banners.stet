@@ -1,7 +1,8 @@
 // The banners on the walls. Each has a corner's head count, and the buttons that rule on it.
 import icons { Icon }
 
-import ../game { Control, game }
+import ../controls { Control }
+import ../game { game }
 import ../layout/floor_plan { Berth, FloorPlan }
 import ../minutes { why_uncounted }
 import ../rules/mascots { Mascot }
@@ -95,14 +96,14 @@ view CornerButton(game: game, mascot: Mascot, is_open: Bool) {
 // In a pair it names the other mascot. It's still a button then, so that it keeps the focus.
 view MergeButton(game: game, mascot: Mascot) {
   live partner = game.gym.host_of(mascot) else game.gym.guest_of(mascot)
-  live words = merge_words(mascot, @partner, game.picked)
+  live words = merge_words(mascot, @partner, game.buttons.picked)
 
   <RulingButton
     game={game}
-    control={Control.merger(mascot)}
-    class="control merger"
+    control={Control.merge(mascot)}
+    class="control merge"
     class.partner={@partner is not none}
-    class.offered={game.picked is not none and game.picked != mascot}
+    class.offered={game.buttons.picked is not none and game.buttons.picked != mascot}
     aria-label={@words.1}
   >
     if @partner is some(other) { <Portrait mascot={other} class="companion"/> }

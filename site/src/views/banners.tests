@@ -6,10 +6,10 @@ with test_tabs
 
 // Each banner's name and what its merging button says, for the buttons that can be pressed.
 fn offers(tab: BrowserTab) -> Text {
-  (names, words) = (tab.texts(css(".banner h3")), tab.texts(css(".merger")))
+  (names, words) = (tab.texts(css(".banner h3")), tab.texts(css(".merge")))
   List
     .filled_by(names.size, i => i)
-    .filter(i => tab.is_enabled(css(".team-{names[i].lower_ascii()} .merger")))
+    .filter(i => tab.is_enabled(css(".team-{names[i].lower_ascii()} .merge")))
     .map(i => "{names[i]} {words[i]}")
     .join(", ")
 }
@@ -19,7 +19,7 @@ test "a merge is one ruling, which moves the guest's crowd, and both banners sho
   expect tallies(tab) == "12 7 8 4 7 0"
   merge(tab, :tigers, :newts)
   expect tallies(tab) == "12 11 8 Guest 7 0" and tab.is_visible("1 made")
-  expect tab.texts(css(".merger")) == ["Merge", "with Tigers", "Merge", "with Newts", "Merge"]
+  expect tab.texts(css(".merge")) == ["Merge", "with Tigers", "Merge", "with Newts", "Merge"]
   expect drawn_crowds(tab) == [12, 11, 8, 0, 0, 7, 0] and tab.count(css(".cone")) == 0
   rule(tab, "Close Sharks")
   expect drawn_crowds(tab) == [12, 19, 0, 0, 0, 7, 0] and tab.count(css("dialog .earned")) == 3
@@ -94,7 +94,7 @@ test "a finger can merge" {
 test "a double click on a host makes one merge, and no guest can be picked during its count" {
   tab = open_puzzle(11)
   tab.click("Merge Tigers")
-  tab.double_click(css(".team-newts .merger"))
+  tab.double_click(css(".team-newts .merge"))
   expect offers(tab) == "" and tab.is_visible("1 made")
 }
 

@@ -51,9 +51,9 @@ pub view Cliques(game: game) {
         table={@table}
         index={index}
         row={row}
-        class.spotlit={game.spotlight == row.record.number}
-        on.pointerenter={game.shine_on(row.record.number)}
-        on.pointerleave={game.shine_on(none)}
+        class.spotlit={game.pointer.spotlight == row.record.number}
+        on.pointerenter={game.pointer.shine_on(row.record.number)}
+        on.pointerleave={game.pointer.shine_on(none)}
       >
         view cell(record, field) { <Cell game={game} row={record} field={field}/> }
       </data_table.TableRow>

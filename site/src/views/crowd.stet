@@ -30,15 +30,15 @@ pub view Crowd(game: game, spots: [Point]) {
   for i, student in @students key i {
     <g
       class="student"
-      class.spotlit={game.spotlight == @cliques[i]}
+      class.spotlit={game.pointer.spotlight == @cliques[i]}
       class.cheering={
         game.is_won and game.gym.places[i] == Place.corner(game.meeting.puzzle.underdog)
       }
       transform="translate({spots[i].svg()})"
       data-tip={introduce(i, student)}
       data-tip-side="top"
-      on.pointerenter={game.shine_on(@cliques[i])}
-      on.pointerleave={game.shine_on(none)}
+      on.pointerenter={game.pointer.shine_on(@cliques[i])}
+      on.pointerleave={game.pointer.shine_on(none)}
     >
       <circle class="halo" r="19"/>
       <g class="figure" style.animation-delay="{i % 7 * 70}ms">

@@ -1,7 +1,8 @@
 // The chair's desk, with the controls that don't belong to any one corner.
 import icons { Icon }
 
-import ../game { Control, game }
+import ../controls { Control }
+import ../game { game }
 import ../rules/gym { highest_minimum }
 import ./ruling_button { RulingButton }
 
@@ -9,7 +10,7 @@ pub view Desk(game: game) {
   <div class="desk">
     <MinimumPicker game={game}/>
     <div class="tools">
-      <button aria-disabled={not game.awaits_ruling} on.click={game.ask_for_hint()}>
+      <button aria-disabled={not game.buttons.allows_hint} on.click={game.buttons.ask_for_hint()}>
         <Icon name={icons.lightbulb}/>"Hint"
       </button>
       <button aria-disabled={not game.has_ruled} on.click={game.undo()}>

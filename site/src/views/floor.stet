@@ -13,6 +13,7 @@ import ./forecast { Forecast }
 pub view Floor(game: game) {
   live plan = FloorPlan(game.meeting.puzzle.corners(), device.is_narrow)
   live crowd = walk(@plan, game.gym.roll.students, spots_after(@plan, game.shown.counts))
+  live forecast = game.pointer.considered.map(control => game.buttons.forecast_of(control)) else []
 
   <div class="gym">
     <p class="sr-only" role="status">{lead_words(game.gym)}</p>
@@ -24,7 +25,7 @@ pub view Floor(game: game) {
     <svg viewBox="0 0 {@plan.width()} {@plan.height}" role="img" aria-label="The gym floor">
       <Court plan={@plan} gym={game.gym}/>
       <g><Crowd game={game} spots={@crowd.spots}/></g>
-      <Forecast plan={@plan} migrations={game.forecast}/>
+      <Forecast plan={@plan} migrations={@forecast}/>
     </svg>
     <Wall game={game} plan={@plan} is_top={false}/>
   </div>

@@ -19,7 +19,7 @@ pub view Papers(game: game) {
   // A row that goes from under the pointer never hears it leave.
   fn turn_to(next: Paper) {
     @paper = next
-    game.shine_on(none)
+    game.pointer.shine_on(none)
   }
 
   <section class="papers">

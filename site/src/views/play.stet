@@ -37,7 +37,7 @@ pub view Play(puzzle: Puzzle, on.win: Int, children: view()) {
   }
 
   <title>"Elect the {puzzle.underdog.title} · Corners of the Gym"</title>
-  <main on.keydown.escape={@session.back_out()}>
+  <main on.keydown.escape={@session.buttons.back_out()}>
     <Brief puzzle={puzzle} rulings_made={@session.meeting.rulings_made()}/>
     <div class="stage">
       <div class="walls">

@@ -1,4 +1,5 @@
-import ../game { Control, game }
+import ../controls { Control }
+import ../game { game }
 import ../minutes { forecast_words }
 import ../rules/migrations { Migration }
 
@@ -6,14 +7,17 @@ import ../rules/migrations { Migration }
 // It's never truly disabled, so that it keeps the keyboard's focus through a count.
 pub view RulingButton(game: game, control: Control, children: view(), ...button) {
   <button
-    class.hinted={game.is_hinted(control)}
-    aria-description={description(game.is_hinted(control), game.forecast_of(control))}
-    aria-disabled={not game.allows(control)}
-    on.click={game.press(control)}
-    on.pointerenter={game.consider(control)}
-    on.pointerleave={game.consider(none)}
-    on.focus={game.consider(control)}
-    on.blur={game.consider(none)}
+    class.hinted={game.buttons.is_hinted(control)}
+    aria-description={description(
+      game.buttons.is_hinted(control),
+      game.buttons.forecast_of(control),
+    )}
+    aria-disabled={not game.buttons.allows(control)}
+    on.click={game.buttons.press(control)}
+    on.pointerenter={game.pointer.consider(control)}
+    on.pointerleave={game.pointer.consider(none)}
+    on.focus={game.pointer.consider(control)}
+    on.blur={game.pointer.consider(none)}
     ...
   >
     children()
