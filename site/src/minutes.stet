@@ -1,9 +1,10 @@
 // Puts each count into words.
-import ./rules/counts { Count, Ruling, was_dissolved }
+import ./rules/counts { Count, Ruling }
 import ./rules/gym { Gym }
 import ./rules/mascots { Mascot }
 import ./rules/migrations { Migration, migrations }
 import ./rules/roll { Place }
+import ./rules/standing { standing_of }
 
 // What happened at a count, and what came of it.
 pub data Minute { event: Text, effect: Text, is_ruling: Bool = false }
@@ -52,15 +53,6 @@ pub fn ruling_words(ruling: Ruling) -> Text {
   }
 }
 
-// What a corner shows in place of a head count, if it has none at the last of these counts.
-pub fn why_uncounted(counts: [Count], mascot: Mascot) -> Text? {
-  gym = counts[counts.size - 1].gym
-  if gym.is_guest(mascot) { return "Guest" }
-  if gym.open.has(mascot) { return none }
-
-  if was_dissolved(counts, mascot) { "Dissolved" } else { "Closed" }
-}
-
 // What the crown shows.
 pub fn lead_words(gym: Gym) -> Text {
   leader =
@@ -75,16 +67,19 @@ pub fn forecast_words(moves: [Migration]) -> Text {
   "This would first send {listed(parts)}."
 }
 
-// What the chart shows at one count, for the mascots on this ballot.
-pub fn head_count_words(ballot: [Mascot], gym: Gym) -> Text {
-  var parts = ballot
-    .filter(mascot => gym.open.has(mascot))
-    .map(mascot => match gym.host_of(mascot) {
-      some(host) => "{mascot.title} with {host.title}"
-      none => "{mascot.title} {gym.crowd(mascot)}"
-    })
+// What the chart shows at the last of these counts, for the mascots on this ballot.
+pub fn head_count_words(ballot: [Mascot], counts: [Count]) -> Text {
+  var parts = List<Text>()
+  for mascot in ballot {
+    match standing_of(counts, mascot) {
+      :counted(heads) => parts.push("{mascot.title} {heads}")
+      :guest(host) => parts.push("{mascot.title} with {host.title}")
+      :shut(_) => {}
+    }
+  }
 
-  if gym.heads(:bleachers) > 0 { parts.push("Bleachers {gym.heads(:bleachers)}") }
+  seated = counts[counts.size - 1].gym.heads(:bleachers)
+  if seated > 0 { parts.push("Bleachers {seated}") }
   "{parts.join(", ")}."
 }
 

@@ -4,8 +4,8 @@ import icons { Icon }
 import ../controls { Control }
 import ../game { game }
 import ../layout/floor_plan { Berth, FloorPlan }
-import ../minutes { why_uncounted }
 import ../rules/mascots { Mascot }
+import ../rules/standing { Standing, standing_of }
 import ./portrait { Portrait }
 import ./ruling_button { RulingButton }
 
@@ -37,13 +37,13 @@ view Bunting() {
 }
 
 view Banner(game: game, mascot: Mascot, column: Int) {
-  live is_open = game.gym.open.has(mascot)
+  live standing = standing_of(game.shown.counts, mascot)
   live is_doomed = game.shown.doomed == (game.gym.host_of(mascot) else mascot)
   live allows_merging = game.meeting.puzzle.allows_merging
 
   <section
     class="banner team-{mascot.name}"
-    class.shut={not @is_open}
+    class.shut={@standing is :shut(_)}
     class.doomed={@is_doomed}
     class.merging={@allows_merging}
     style.grid-column="{column + 1}"
@@ -51,33 +51,33 @@ view Banner(game: game, mascot: Mascot, column: Int) {
   >
     <Portrait mascot={mascot} class="portrait"/>
     <h3>{mascot.title}</h3>
-    if why_uncounted(game.shown.counts, mascot) is some(reason) {
-      <p class="tally"><small>{reason}</small></p>
-    } else {
-      <p class="tally">
-        <b>"{game.gym.crowd(mascot)}"</b>
-        if game.gym.is_led_by(mascot) {
-          <span class="crown" role="img" aria-label="in the lead"><Icon name={icons.crown}/></span>
+    <p class="tally">
+      match @standing {
+        :counted(heads) => {
+          <b>"{heads}"</b>
+          if game.gym.is_led_by(mascot) { <Crown/> }
         }
-      </p>
-    }
+        :guest(_) => <small>"Guest"</small>
+        :shut(how) => <small>{how.title}</small>
+      }
+    </p>
     if @is_doomed { <p class="sr-only">"About to dissolve"</p> }
-    <CornerButton game={game} mascot={mascot} is_open={@is_open}/>
+    <CornerButton game={game} mascot={mascot} standing={@standing}/>
     if @allows_merging { <MergeButton game={game} mascot={mascot}/> }
   </section>
 }
 
+view Crown() {
+  <span class="crown" role="img" aria-label="in the lead"><Icon name={icons.crown}/></span>
+}
+
 // It's still a button while it's locked, so that the keyboard can reach its tooltip.
-view CornerButton(game: game, mascot: Mascot, is_open: Bool) {
-  live is_locked = is_open and game.meeting.puzzle.principals_pick == mascot
-  live label = if @is_locked {
-    "Locked"
-  } else if game.gym.is_guest(mascot) {
-    "Split"
-  } else if is_open {
-    "Close"
-  } else {
-    "Reopen"
+view CornerButton(game: game, mascot: Mascot, standing: Standing) {
+  live is_locked = standing is :counted(_) and game.meeting.puzzle.principals_pick == mascot
+  live label = match standing {
+    :counted(_) => if @is_locked { "Locked" } else { "Close" }
+    :guest(_) => "Split"
+    :shut(_) => "Reopen"
   }
 
   <RulingButton

@@ -67,7 +67,7 @@ pub view Chart(meeting: Meeting, followed: Int?) {
 view ChartInWords(ballot: [Mascot], counts: [Count], followed: Int?) {
   <ol class="sr-only">
     for i, minute in minutes_of(counts) key i {
-      <li>"{minute.event} {minute.effect} {head_count_words(ballot, counts[i].gym)}"</li>
+      <li>"{minute.event} {minute.effect} {head_count_words(ballot, counts[..=i])}"</li>
     }
   </ol>
   <p class="sr-only" role="status">
