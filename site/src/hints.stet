@@ -1,5 +1,5 @@
 // Advice for a chair who is stuck.
-import ./minutes { ruling_words }
+import ./phrases { ruling_words }
 import ./rules/counts { Ruling }
 import ./rules/finish { Finish, cheapest_finish, is_cheapest_finish }
 import ./rules/meeting { Meeting }

@@ -1,10 +1,9 @@
 // Puts each count into words.
-import ./rules/counts { Count, Ruling }
+import ./phrases { listed, place_words, ruling_words }
+import ./rules/counts { Count }
 import ./rules/gym { Gym }
 import ./rules/mascots { Mascot }
 import ./rules/migrations { Migration, migrations }
-import ./rules/roll { Place }
-import ./rules/standing { standing_of }
 
 // What happened at a count, and what came of it.
 pub data Minute { event: Text, effect: Text, is_ruling: Bool = false }
@@ -43,54 +42,6 @@ pub fn minute_of(before: Gym, count: Count) -> Minute {
   }
 }
 
-pub fn ruling_words(ruling: Ruling) -> Text {
-  match ruling {
-    :close(mascot) => "close the {mascot.title}"
-    :reopen(mascot) => "reopen the {mascot.title}"
-    :set_minimum(minimum) => "set the minimum to {minimum}"
-    :merge(pair) => "merge the {pair.guest.title} into the {pair.host.title}"
-    :split(guest) => "split the {guest.title}"
-  }
-}
-
-// What the crown shows.
-pub fn lead_words(gym: Gym) -> Text {
-  leader =
-    gym.open.first_where(mascot => gym.is_led_by(mascot)) else return "Nobody is in the lead."
-  "The {leader.title} are in the lead, with {gym.crowd(leader)}."
-}
-
-// What a forecast's arrows show.
-pub fn forecast_words(moves: [Migration]) -> Text {
-  parts =
-    moves.map(move => "{move.students} from {place_words(move.from)} to {place_words(move.to)}")
-  "This would first send {listed(parts)}."
-}
-
-// What the chart shows at the last of these counts, for the mascots on this ballot.
-pub fn head_count_words(ballot: [Mascot], counts: [Count]) -> Text {
-  var parts = List<Text>()
-  for mascot in ballot {
-    match standing_of(counts, mascot) {
-      :counted(heads) => parts.push("{mascot.title} {heads}")
-      :guest(host) => parts.push("{mascot.title} with {host.title}")
-      :shut(_) => {}
-    }
-  }
-
-  seated = counts[counts.size - 1].gym.heads(:bleachers)
-  if seated > 0 { parts.push("Bleachers {seated}") }
-  "{parts.join(", ")}."
-}
-
-pub fn place_title(place: Place) -> Text {
-  if place is :corner(mascot) { mascot.title } else { "Bleachers" }
-}
-
-fn place_words(place: Place) -> Text {
-  if place is :corner(mascot) { "the {mascot.title}" } else { "the bleachers" }
-}
-
 fn dissolving(gym: Gym, mascot: Mascot) -> Text {
   crowd = gym.crowd(mascot)
   is_tied = gym.corners().count(other => gym.crowd(other) == crowd) > 1
@@ -120,10 +71,4 @@ fn arrivals(moves: [Migration]) -> Text {
   if moves.is_empty() { return "Nobody comes." }
 
   "Here they come: {listed(moves.map(move => "{move.students} from {place_words(move.from)}"))}."
-}
-
-fn listed(parts: [Text]) -> Text {
-  if parts.size < 2 { return parts.join("") }
-
-  "{parts[..parts.size - 1].join(", ")} and {parts[parts.size - 1]}"
 }

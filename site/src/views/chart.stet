@@ -1,11 +1,12 @@
 // The chart of migrations that ends a puzzle.
 import ../device
 import ../layout/flow { Flow, Lane }
-import ../minutes { head_count_words, minutes_of, place_title }
-import ../names { introduce, name_of }
+import ../names { introduce }
+import ../phrases { place_title }
 import ../rules/counts { Cause, Count }
 import ../rules/mascots { Mascot }
 import ../rules/meeting { Meeting }
+import ../screen_reader { chart_words, thread_words }
 import ./portrait { Portrait, shirt_of, team_of }
 
 const heading_height = 40.0
@@ -66,15 +67,10 @@ pub view Chart(meeting: Meeting, followed: Int?) {
 // This is for a screen reader, which can't reach the minutes while the result is open.
 view ChartInWords(ballot: [Mascot], counts: [Count], followed: Int?) {
   <ol class="sr-only">
-    for i, minute in minutes_of(counts) key i {
-      <li>"{minute.event} {minute.effect} {head_count_words(ballot, counts[..=i])}"</li>
-    }
+    for i, words in chart_words(ballot, counts) key i { <li>{words}</li> }
   </ol>
   <p class="sr-only" role="status">
-    if followed is some(student) {
-      places = counts.map(count => place_title(count.gym.places[student]))
-      "{name_of(student)}’s place at each count: {places.join(", ")}."
-    }
+    if followed is some(student) { {thread_words(counts, student)} }
   </p>
 }
 

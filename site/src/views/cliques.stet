@@ -4,9 +4,10 @@ import icons { Icon }
 import extra/data_table
 
 import ../game { game }
-import ../minutes { place_title }
+import ../phrases { place_title }
 import ../rules/gym { Gym }
-import ../rules/puzzle { Clique, Puzzle }
+import ../rules/puzzle { Puzzle }
+import ../screen_reader { votes_words }
 import ./ranking { Ranking }
 
 // Sorting by `place` brings together the cliques that share a corner.
@@ -25,15 +26,6 @@ fn rows_of(puzzle: Puzzle, gym: Gym) -> List<Row> {
     votes: puzzle.cliques[number].headcount(),
     place: place_title(gym.places[first_student(puzzle, number)]),
   })
-}
-
-fn votes_words(clique: Clique) -> Text {
-  votes = clique.headcount().with_noun("vote", "votes")
-  match clique.followers.size {
-    0 => votes
-    1 => "{votes}, of which 1 is a follower"
-    followers => "{votes}, of which {followers} are followers"
-  }
 }
 
 pub view Cliques(game: game) {

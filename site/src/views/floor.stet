@@ -3,7 +3,7 @@ import ../device
 import ../game { game }
 import ../layout/floor_plan { FloorPlan, bleachers_width }
 import ../layout/seating { spots_after }
-import ../minutes { lead_words }
+import ../screen_reader { lead_words }
 import ../walk { walk }
 import ./banners { Wall }
 import ./court { Court }

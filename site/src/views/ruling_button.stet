@@ -1,14 +1,13 @@
 import ../controls { Control }
 import ../game { game }
-import ../minutes { forecast_words }
-import ../rules/migrations { Migration }
+import ../screen_reader { button_words }
 
 // Makes a ruling when it's pressed, and has the gym forecast that ruling while it's pointed at.
 // It's never truly disabled, so that it keeps the keyboard's focus through a count.
 pub view RulingButton(game: game, control: Control, children: view(), ...button) {
   <button
     class.hinted={game.buttons.is_hinted(control)}
-    aria-description={description(
+    aria-description={button_words(
       game.buttons.is_hinted(control),
       game.buttons.forecast_of(control),
     )}
@@ -22,12 +21,4 @@ pub view RulingButton(game: game, control: Control, children: view(), ...button)
   >
     children()
   </button>
-}
-
-// What a screen reader is given in place of the button's glow and its arrows.
-fn description(is_hinted: Bool, forecast: [Migration]) -> Text? {
-  var sentences = List<Text>()
-  if is_hinted { sentences.push("The hint points here.") }
-  if not forecast.is_empty() { sentences.push(forecast_words(forecast)) }
-  if sentences.is_empty() { none } else { sentences.join(" ") }
 }

@@ -4,8 +4,8 @@ import fields
 import extra/data_table
 
 import ../game { game }
-import ../minutes { place_title }
 import ../names { name_of }
+import ../phrases { place_title }
 import ../rules/gym { Gym }
 import ../rules/puzzle { Puzzle }
 import ./ranking { Ranking }
