@@ -76,8 +76,8 @@ pub fn Round.outcome(self) -> read Gym {
 
 pub fn Round.sets_minimum(self) -> Bool { @counts[0].cause is :ruled(:set_minimum(_)) }
 
-// Whether each corner that dissolved in this round was under this minimum too.
-pub fn Round.would_stand_at(self, minimum: Minimum) -> Bool {
+// Whether each corner that dissolved in this round would have dissolved at this minimum too.
+pub fn Round.would_still_dissolve_at(self, minimum: Minimum) -> Bool {
   claim result == every i in 1..@counts.size {
     if @counts[i].cause is :dissolved(mascot) { @counts[i - 1].gym.crowd(mascot) < minimum }
   }

@@ -1,14 +1,15 @@
-// One attempt at a puzzle: the opening count, and a round for each ruling since. A run of
-// changes to the minimum is kept as if the chair had gone straight to its last number.
-import ./counts { Count, Round, Ruling, is_fair_recount, is_settled }
-import ./gym { Gym, Minimum, everyone_is_counted_once }
+// One attempt at a puzzle: the opening count, and a round for each ruling since.
+import ./counts {
+  Count, Round, Ruling, alike_recounts, alike_rounds_end_alike, is_fair_recount, is_settled,
+}
+import ./gym {
+  Gym, Minimum, alike_gyms_place_alike, everyone_is_counted_once, has_same_corners, is_alike,
+}
 import ./puzzle { Puzzle, is_opening_gym, keeps_to_ballot }
 import ./roll { Roll }
-import ./rulings { is_carried_out, is_in_order, is_out_of_order, round_of }
-import ./runs {
-  a_step_can_be_skipped, coming_back_ends_alike, going_straight_ends_alike, passes_through,
-  settles_as,
-}
+import ./rulings { is_carried_out, is_in_order, is_out_of_order, is_round_of, round_of }
+
+part runs, proofs/runs
 
 pub type Meeting { pub readonly puzzle: Puzzle, pub readonly rounds: List<Round> }
   claim @rounds.size >= 1
@@ -115,8 +116,12 @@ pub fn Meeting.is_won(self) -> Bool {
   @gym().is_led_by(@puzzle.underdog)
 }
 
-// The last ruling changed the minimum, so another change would be part of the same run.
-pub fn Meeting.is_in_run(self) -> Bool { @rounds[@rounds.size - 1].sets_minimum() }
+// The ruling has cost one, and has its own round after all the earlier ones.
+spec fn adds_one_round(before: Meeting, ruling: Ruling, after: Meeting) -> Bool {
+  after.rulings_made() == before.rulings_made() + 1
+    and identical(after.rounds[..after.rounds.size - 1], before.rounds[..])
+    and after.rounds[after.rounds.size - 1].counts[0].cause == :ruled(ruling)
+}
 
 // Returns false, and costs nothing, if the ruling is out of order.
 pub fn Meeting.rule(edit self, ruling: Ruling) -> ignorable Bool {
@@ -125,86 +130,29 @@ pub fn Meeting.rule(edit self, ruling: Ruling) -> ignorable Bool {
   claim if not result { identical(self, old self) }
   claim identical(@puzzle, old @puzzle)
   claim if result and not (ruling is :set_minimum(_) and old @is_in_run()) {
-    @rulings_made() == old @rulings_made() + 1
-      and identical(@rounds[..@rounds.size - 1], (old @rounds)[..])
-      and @rounds[@rounds.size - 1].counts[0].cause == :ruled(ruling)
-  }
-
-  // However a run is counted, each press acts on the gym as it stood.
-  claim if result and ruling is :set_minimum(_) { settles_as(ruling, old @gym(), @gym()) }
-
-  // Only the run's own rounds are replaced, and by at most one, which has the new number.
-  claim @rounds.size <= old @rounds.size + 1
-  claim every i, kept in old @rounds {
-    kept.sets_minimum() or (i < @rounds.size and identical(@rounds[i], kept))
-  }
-
-  claim every i, kept in @rounds {
-    (i < old @rounds.size and identical(kept, (old @rounds)[i]))
-      or (i == @rounds.size - 1 and kept.counts[0].cause == :ruled(ruling))
-  }
-
-  // Within a run, raising the minimum is always free.
-  claim if old @is_in_run() and ruling is :set_minimum(chosen) and chosen > old @gym().minimum {
-    @rulings_made() <= old @rulings_made()
-  }
-
-  // A run of one ruling stays so, or costs nothing if it's back where it began, unless the new
-  // number would have spared a corner that it dissolved.
-  spec made = old @rulings_made()
-  claim if result
-      and ruling is :set_minimum(chosen)
-      and old @is_in_run()
-      and not (old @rounds)[made - 1].sets_minimum() {
-    @rulings_made()
-      == if not (old @rounds)[made].would_stand_at(chosen) {
-        made + 1
-      } else if chosen == (old @rounds)[made - 1].outcome().minimum {
-        made - 1
-      } else {
-        made
-      }
+    adds_one_round(old self, ruling, self)
   }
 
   claim if old @is_won() { not result }
   claim if ruling is :close(mascot) and @puzzle.principals_pick == mascot { not result }
 
+  // runs.stet spells out these three.
+  claim replaces_only_a_run(old self, ruling, self)
+  claim if result and ruling is :set_minimum(_) { settles_as(ruling, old @gym(), @gym()) }
+  claim if result and ruling is :set_minimum(chosen) and old @is_in_run() {
+    is_run_rightly_counted(old self, chosen, self)
+  }
+
   if not @allows(ruling) { return false }
 
-  spec stood = @gym()
-  if ruling is :set_minimum(minimum) {
-    // The new number takes the place of the run's earlier ones. But one stays if it dissolved a
-    // corner that this would have spared, since no one ruling does both, and par relies on that.
-    while @is_in_run() and @rounds[@rounds.size - 1].would_stand_at(minimum) {
-      invariant identical(@rounds[..], (old @rounds)[..@rounds.size])
-      invariant every i in @rounds.size..old @rounds.size {
-        (old @rounds)[i].sets_minimum() and (old @rounds)[i].would_stand_at(minimum)
-      }
+  if ruling is :set_minimum(minimum) { @change_minimum(minimum) } else { @add_round(ruling) }
+  true
+}
 
-      invariant passes_through(@gym(), minimum, stood)
-
-      proof a_step_can_be_skipped(
-        @rounds[@rounds.size - 2].outcome(),
-        @rounds[@rounds.size - 1],
-        minimum,
-        stood,
-      )
-      @rounds.truncate(@rounds.size - 1)
-    }
-
-    if @gym().minimum == minimum {
-      proof coming_back_ends_alike(@gym(), stood)
-      return true
-    }
-  }
+fn Meeting.add_round(edit self, ruling: Ruling) {
+  proved require not is_out_of_order(@puzzle, @gym(), ruling)
 
   round = round_of(ruling, @gym())
-  prove every minimum: Minimum {
-    if ruling == :set_minimum(minimum) { settles_as(ruling, stood, round.outcome()) }
-  } by {
-    going_straight_ends_alike(@gym(), minimum, stood, round)
-  }
-
   proof rulings_keep_to_puzzle(
     @puzzle,
     @rounds[0].counts[0].gym.roll,
@@ -212,7 +160,6 @@ pub fn Meeting.rule(edit self, ruling: Ruling) -> ignorable Bool {
     round,
   )
   @rounds.push(round)
-  true
 }
 
 // Takes back the last ruling, if there is one, or the whole of a run, with everything that it set

@@ -1,113 +1,86 @@
-// Why a run of changes to the minimum can be kept as one ruling. The order in which corners
-// dissolve doesn't depend on the minimum, which only says where to stop.
-import ./counts {
-  Round, Ruling, alike_recounts, alike_rounds_end_alike, is_fair_recount, is_settled,
-}
-import ./gym { Gym, Minimum, alike_gyms_place_alike, has_same_corners, is_alike }
-import ./rulings { is_round_of }
+// Changes to the minimum that follow one another are a run, which is kept as if the chair had gone
+// straight to its last number. proofs/runs.stet shows that the gym ends up the same.
+part of meeting
 
-// Making this ruling on `before` leaves the gym like `after`.
-pub spec fn settles_as(ruling: Ruling, before: Gym, after: Gym) -> Bool {
+// The last ruling changed the minimum, so another change would be part of the same run.
+pub fn Meeting.is_in_run(self) -> Bool { @rounds[@rounds.size - 1].sets_minimum() }
+
+// However a run is counted, each press acts on the gym as it stood: making this ruling on `before`
+// leaves the gym like `after`.
+spec fn settles_as(ruling: Ruling, before: Gym, after: Gym) -> Bool {
   every round: Round {
     if is_round_of(ruling, before, round) { is_alike(round.outcome(), after) }
   }
 }
 
-spec fn is_at(gym: Gym, corners: Gym, minimum: Minimum) -> Bool {
-  has_same_corners(gym, corners) and gym.minimum == minimum
-}
-
-spec fn has_none_short(gym: Gym, minimum: Minimum) -> Bool {
-  every mascot in gym.open { gym.is_guest(mascot) or gym.crowd(mascot) >= minimum }
-}
-
-// At this minimum, the corners of `earlier` dissolve by way of those of `later`.
-pub spec fn passes_through(earlier: Gym, minimum: Minimum, later: Gym) -> Bool {
-  (has_same_corners(earlier, later) or not has_none_short(earlier, minimum))
-    and every round: Round {
-      every from in 0..round.counts.size {
-        if is_at(round.counts[from].gym, earlier, minimum) { reaches(round, later, minimum) }
-      }
+// Only a run's own rounds are replaced, and by at most one, which has the new ruling.
+spec fn replaces_only_a_run(before: Meeting, ruling: Ruling, after: Meeting) -> Bool {
+  after.rounds.size <= before.rounds.size + 1
+    and every i, kept in before.rounds {
+      kept.sets_minimum() or (i < after.rounds.size and identical(after.rounds[i], kept))
+    }
+    and every i, kept in after.rounds {
+      (i < before.rounds.size and identical(kept, before.rounds[i]))
+        or (i == after.rounds.size - 1 and kept.counts[0].cause == :ruled(ruling))
     }
 }
 
-spec fn reaches(round: Round, corners: Gym, minimum: Minimum) -> Bool {
-  any at in 0..round.counts.size { is_at(round.counts[at].gym, corners, minimum) }
+// Within a run, raising the minimum is always free. A run of one ruling stays so, or costs nothing
+// if it's back where it began, unless the new number would have spared a corner that it dissolved.
+spec fn is_run_rightly_counted(before: Meeting, chosen: Minimum, after: Meeting) -> Bool {
+  made = before.rulings_made()
+  if chosen > before.gym().minimum and after.rulings_made() > made { return false }
+  if before.rounds[made - 1].sets_minimum() { return true }
+
+  after.rulings_made()
+    == if not before.rounds[made].would_still_dissolve_at(chosen) {
+      made + 1
+    } else if chosen == before.rounds[made - 1].outcome().minimum {
+      made - 1
+    } else {
+      made
+    }
 }
 
-// Going straight to the new minimum retraces any step that would stand at it.
-pub proof fn a_step_can_be_skipped(before: Gym, step: Round, minimum: Minimum, stood: Gym) {
-  require has_same_corners(before, step.counts[0].gym) and step.would_stand_at(minimum)
-  require passes_through(step.outcome(), minimum, stood)
+// Begins a run, or goes on with one.
+fn Meeting.change_minimum(edit self, minimum: Minimum) {
+  proved require not is_out_of_order(@puzzle, @gym(), :set_minimum(minimum))
 
-  claim passes_through(before, minimum, stood)
-
-  last = step.counts.size - 1
-  if last > 0 {
-    alike_gyms_place_alike(before, step.counts[0].gym)
-    prove is_fair_recount(step.counts[0].gym, step.counts[1])
-    prove not has_none_short(before, minimum)
+  claim replaces_only_a_run(old self, :set_minimum(minimum), self)
+  claim settles_as(:set_minimum(minimum), old @gym(), @gym())
+  claim if old @is_in_run() {
+    is_run_rightly_counted(old self, minimum, self)
   } else {
-    alike_gyms_place_alike(before, step.outcome())
+    adds_one_round(old self, :set_minimum(minimum), self)
   }
 
-  prove every round: Round {
-    every from in 0..round.counts.size {
-      if is_at(round.counts[from].gym, before, minimum) { reaches(round, stood, minimum) }
+  spec stood = @gym()
+
+  // The new number takes the place of the run's earlier ones. But one stays if it dissolved a
+  // corner that this would have spared, since no one ruling does both, and par relies on that.
+  while @is_in_run() and @rounds[@rounds.size - 1].would_still_dissolve_at(minimum) {
+    invariant identical(@rounds[..], (old @rounds)[..@rounds.size])
+    invariant every i in @rounds.size..old @rounds.size {
+      (old @rounds)[i].sets_minimum() and (old @rounds)[i].would_still_dissolve_at(minimum)
     }
-  } by {
-    retraces_step(step, round, from, minimum, last)
+
+    invariant passes_through(@gym(), minimum, stood)
+
+    proof a_step_can_be_skipped(
+      @rounds[@rounds.size - 2].outcome(),
+      @rounds[@rounds.size - 1],
+      minimum,
+      stood,
+    )
+    @rounds.truncate(@rounds.size - 1)
   }
-}
 
-proof fn retraces_step(step: Round, round: Round, from: Int, minimum: Minimum, i: Int) {
-  require 0 <= from < round.counts.size and 0 <= i < step.counts.size
-  require is_at(round.counts[from].gym, step.counts[0].gym, minimum)
-  require step.would_stand_at(minimum)
-
-  claim from + i < round.counts.size
-  claim is_at(round.counts[from + i].gym, step.counts[i].gym, minimum)
-
-  if i == 0 { return }
-  retraces_step(step, round, from, minimum, i - 1)
-  (one, other) = (step.counts[i - 1].gym, round.counts[from + i - 1].gym)
-  alike_gyms_place_alike(one, other)
-  prove is_fair_recount(one, step.counts[i])
-
-  // The corner that the step dissolves next is short here too, so this round can't have ended.
-  prove not is_settled(other)
-  alike_recounts(one, step.counts[i], other, round.counts[from + i])
-}
-
-// So it ends just as setting that minimum from where the gym stood would.
-pub proof fn going_straight_ends_alike(start: Gym, minimum: Minimum, stood: Gym, straight: Round) {
-  require passes_through(start, minimum, stood)
-  require is_round_of(:set_minimum(minimum), start, straight)
-
-  claim settles_as(:set_minimum(minimum), stood, straight.outcome())
-
-  prove every at in 0..straight.counts.size {
-    every rest: Round {
-      if is_at(straight.counts[at].gym, stood, minimum)
-          and is_round_of(:set_minimum(minimum), stood, rest) {
-        is_alike(rest.outcome(), straight.outcome())
-      }
-    }
-  } by {
-    alike_rounds_end_alike(straight, at, rest)
-  }
-}
-
-// A run that's dropped for having come back has left the gym as it found it.
-pub proof fn coming_back_ends_alike(start: Gym, stood: Gym) {
-  require is_settled(start) and passes_through(start, start.minimum, stood)
-
-  claim settles_as(:set_minimum(start.minimum), stood, start)
-
-  prove every round: Round {
-    if is_round_of(:set_minimum(start.minimum), stood, round) { round.counts.size == 1 }
-  } by {
-    alike_gyms_place_alike(start, round.counts[0].gym)
-    if round.counts.size > 1 { prove is_fair_recount(round.counts[0].gym, round.counts[1]) }
+  // A run that's back at the number that it began from leaves no round.
+  if @gym().minimum == minimum {
+    proof coming_back_ends_alike(@gym(), stood)
+  } else {
+    spec start = @gym()
+    @add_round(:set_minimum(minimum))
+    proof going_straight_ends_alike(start, minimum, stood, @rounds[@rounds.size - 1])
   }
 }
