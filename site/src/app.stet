@@ -66,7 +66,7 @@ view AgendaItem(number: Int) {
 
 // Wins at other schools aren't saved, since there's no end to them.
 view School(number: Int, allows_merging: Bool) {
-  live puzzle = if allows_merging { schools.merger(number) } else { schools.school(number) }
+  live puzzle = schools.school(if allows_merging { :merger } else { :plain }, number)
 
   <Play puzzle={@puzzle}><VisitButton allows_merging={allows_merging} class="primary"/></Play>
 }

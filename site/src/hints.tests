@@ -178,7 +178,7 @@ fn expect_best_hints(puzzle: Puzzle, run: [Minimum]) {
 test "from within a run, hints count down to a win in the model's fewest rulings" {
   set_time_limit(120s)
   runs: List<List<Minimum>> = [[1], [5], [7, 1], [12], [12, 3]]
-  expect_best_hints(each(puzzles[..11].list() + [school(7)]), each(runs))
+  expect_best_hints(each(puzzles[..11].list() + [school(:plain, 7)]), each(runs))
 }
 
 test "so they do in any small puzzle" (sketch: Sketch, run: List<Minimum>) {

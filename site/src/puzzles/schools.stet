@@ -8,6 +8,9 @@ import ../rules/plans { has_true_par, par_takes_a_merge }
 import ../rules/puzzle { Clique, Puzzle, total_heads }
 import ../rules/solver { needs_merging, opening_plan }
 
+// In a merger school the chair may merge, and has to if it's to be won in par.
+pub type SchoolKind = plain | merger
+
 const favorites: List<Mascot> = [:bears, :dragons, :sharks, :tigers, :wolves]
 const clique_count = 9
 
@@ -28,48 +31,35 @@ const towns: List<Text> = ["Alder", "Birch", "Cedar", "Elm", "Hazel", "Juniper",
 const landmarks: List<Text> = ["Creek", "Falls", "Grove", "Harbor", "Hill", "Park", "Valley"]
 
 // Draws schools until one makes a good puzzle, which takes a handful of tries.
-pub fn school(number: Int) -> Puzzle {
+pub fn school(kind: SchoolKind, number: Int) -> Puzzle {
   claim has_true_par(result) and 2 <= result.par <= 4
-  claim total_heads(result.cliques) <= most_students and not result.allows_merging
-
-  var rng = random.new(number)
-  loop {
-    puzzle = draw_school(edit rng, underdogs)
-    if par_if_worthwhile(puzzle) is some(par) { return Puzzle { ..puzzle, par } }
-  }
-}
-
-// A good puzzle has a true underdog, takes a few rulings, and needs more than closing corners.
-fn par_if_worthwhile(puzzle: Puzzle) -> Int? {
-  if not is_promising(puzzle) { return none }
-
-  plan = try opening_plan(puzzle)
-  if 2 <= plan.size <= 4 and plan.any(ruling => ruling is not :close(_)) { plan.size } else { none }
-}
-
-// The same for a school where the chair may merge, and has to if it's to be won in par.
-pub fn merger(number: Int) -> Puzzle {
-  claim has_true_par(result) and 2 <= result.par <= 4
-  claim result.allows_merging and par_takes_a_merge(result)
   claim total_heads(result.cliques) <= most_students
+  claim result.allows_merging == (kind == :merger)
+  claim if kind == :merger { par_takes_a_merge(result) }
 
-  // The seed is changed, or this would often be `school(number)` over again.
-  var rng = random.new(~number)
+  // With the same seed, a merger school would often be the plain one over again.
+  var rng = random.new(if kind == :merger { ~number } else { number })
   loop {
-    drawn = draw_school(edit rng, merger_underdogs)
-    if not is_promising(drawn) { continue }
-
-    puzzle = Puzzle {
-      ..drawn,
-      story: "{drawn.story} Here, corners may merge.",
-      allows_merging: true,
-    }
-
-    // Without a limit, a school that can't be won would take too long to rule out.
-    plan = opening_plan(puzzle, limit: 4) else continue
-    rated = Puzzle { ..puzzle, par: plan.size }
-    if 2 <= rated.par <= 4 and needs_merging(rated) { return rated }
+    if rated_if_good(kind, draw_school(edit rng, kind)) is some(puzzle) { return puzzle }
   }
+}
+
+// Gives the puzzle its par, if it has a true underdog and takes a few rulings. A plain school's win
+// has to do more than close corners, and a merger school's has to merge.
+fn rated_if_good(kind: SchoolKind, drawn: Puzzle) -> Puzzle? {
+  if not is_promising(drawn) { return none }
+
+  // Without a limit, a school that can't be won would take too long to rule out.
+  plan = try opening_plan(drawn, limit: 4)
+  if not (2 <= plan.size <= 4) { return none }
+
+  rated = Puzzle { ..drawn, par: plan.size }
+  is_good = match kind {
+    :plain => plan.any(ruling => ruling is not :close(_))
+    :merger => needs_merging(rated)
+  }
+
+  if is_good { rated } else { none }
 }
 
 // The school fits the gym, and its underdog starts behind at least three rivals.
@@ -80,8 +70,8 @@ fn is_promising(puzzle: Puzzle) -> Bool {
   favorites.count(rival => gym.crowd(rival) > gym.crowd(puzzle.underdog)) >= 3
 }
 
-fn draw_school(edit rng: Rng, hopefuls: [Mascot]) -> Puzzle {
-  underdog = pick(edit rng, hopefuls)
+fn draw_school(edit rng: Rng, kind: SchoolKind) -> Puzzle {
+  underdog = pick(edit rng, if kind == :merger { merger_underdogs } else { underdogs })
   corners = favorites + [underdog]
   principals_pick = if rng.below(2) == 0 { some(pick(edit rng, favorites)) } else { none }
 
@@ -94,10 +84,11 @@ fn draw_school(edit rng: Rng, hopefuls: [Mascot]) -> Puzzle {
 
   Puzzle {
     title: "{pick(edit rng, towns)} {pick(edit rng, landmarks)} High",
-    story: story_for(underdog, principals_pick),
+    story: story_for(kind, underdog, principals_pick),
     underdog,
     rivals: favorites,
     principals_pick,
+    allows_merging: kind == :merger,
     minimum: 2 + rng.below(3),
     par: 0,
     cliques: cliques.sorted_by(clique => Int(clique.ranking[0])),
@@ -114,10 +105,15 @@ fn draw_clique(edit rng: Rng, name: Str, first: Mascot, corners: [Mascot]) -> Cl
   Clique(name, 2 + rng.below(5), ranking, followers: followers)
 }
 
-fn story_for(underdog: Mascot, principals_pick: Mascot?) -> Text {
-  plea = "Word of your talents has spread. This school’s {underdog.title} could use a guest chair."
-  favorite = principals_pick else return plea
-  "{plea} The principal won’t let you close the {favorite.title}."
+fn story_for(kind: SchoolKind, underdog: Mascot, principals_pick: Mascot?) -> Text {
+  var story =
+    "Word of your talents has spread. This school’s {underdog.title} could use a guest chair."
+  if principals_pick is some(favorite) {
+    story.add(" The principal won’t let you close the {favorite.title}.")
+  }
+
+  if kind == :merger { story.add(" Here, corners may merge.") }
+  story
 }
 
 fn pick<T: Copy>(edit rng: Rng, items: [T]) -> T { items[rng.below(items.size)] }

@@ -8,7 +8,7 @@ import ../rules/solver { shortest_plan }
 test "any school fits the gym, and can be won in its par" {
   set_time_limit(120s)
   for number in List.filled_by(30, i => i + 1) + [0, -1, Int.max_value(), Int.min_value()] {
-    var meeting = Meeting(school(number))
+    var meeting = Meeting(school(:plain, number))
     expect meeting.gym().places.size <= most_students and not meeting.is_won()
 
     plan = shortest_plan(meeting.puzzle, meeting.gym()) else []
@@ -19,7 +19,7 @@ test "any school fits the gym, and can be won in its par" {
 
 test "any school has a true underdog, and the model agrees with its par" (number: Int) {
   set_time_limit(120s)
-  puzzle = school(number)
+  puzzle = school(:plain, number)
   shortest = model.all_shortest_plans(puzzle, model.opening(puzzle))
   expect shortest.first()?.size == puzzle.par
 
@@ -29,7 +29,8 @@ test "any school has a true underdog, and the model agrees with its par" (number
 }
 
 test "a number always gives the same school, and its neighbor gives another" {
-  expect school(7) == school(7) and school(7).cliques != school(8).cliques
+  expect school(:plain, 7) == school(:plain, 7)
+    and school(:plain, 7).cliques != school(:plain, 8).cliques
 }
 
 fn titles(ranking: [Mascot]) -> Text { ranking.map(mascot => mascot.title).join(" ") }
@@ -53,7 +54,7 @@ fn description(puzzle: Puzzle) -> Text {
 // People have sent these addresses to their friends. If one of the next two tests fails, mend the
 // code and not the test, since the change would give an old link a different puzzle.
 test "school 7 is the one that it has always been" {
-  expect description(school(7)) == """
+  expect description(school(:plain, 7)) == """
     Elm Falls High: the Pickles in 3, against Bears Dragons Sharks Tigers Wolves
     Minimum 2, 0 closed, principal's pick none
     Skaters, 5: Bears Tigers + Tigers Dragons
@@ -70,7 +71,7 @@ test "school 7 is the one that it has always been" {
 
 test "200 schools, from number 1 to 999,976, are the ones that they have always been" {
   set_time_limit(120s)
-  descriptions = List.filled_by(200, i => description(school(1 + i * 5025)))
+  descriptions = List.filled_by(200, i => description(school(:plain, 1 + i * 5025)))
   expect codec.hex(sha256.sha256(descriptions.join("\n")))
     == "0d87186f3e8fd1e458097ce6b2a7df9de6ae771e18aab1dea6e3d840dce8c057"
 }
@@ -79,7 +80,7 @@ test "any merger school has a true underdog, and by the model every best plan me
   number: Int,
 ) {
   set_time_limit(120s)
-  puzzle = merger(number)
+  puzzle = school(:merger, number)
   shortest = model.all_shortest_plans(puzzle, model.opening(puzzle))
   expect shortest.first()?.size == puzzle.par and 2 <= puzzle.par <= 4
   expect shortest.all(plan => plan.any(ruling => ruling is :merge(_)))
@@ -91,7 +92,7 @@ test "any merger school has a true underdog, and by the model every best plan me
 
 // These addresses get sent to friends too, so mend the code if either test fails.
 test "merger school 7 is the one that it has always been" {
-  expect description(merger(7)) == """
+  expect description(school(:merger, 7)) == """
     Maple Falls High: the Axolotls in 2, against Bears Dragons Sharks Tigers Wolves
     Minimum 3, 0 closed, principal's pick none
     Marching band, 3: Axolotls Bears Dragons + Sharks Wolves
@@ -108,7 +109,7 @@ test "merger school 7 is the one that it has always been" {
 
 test "200 merger schools, of all three pars, are the ones that they have always been" {
   set_time_limit(120s)
-  drawn = List.filled_by(200, i => merger(1 + i * 5025))
+  drawn = List.filled_by(200, i => school(:merger, 1 + i * 5025))
   expect Set.of(drawn.map(puzzle => puzzle.par)).size == 3
   expect codec.hex(sha256.sha256(drawn.map(description).join("\n")))
     == "dfdb1de5345890cb92da571dc952fb2196ca2b73a6b47fb00e66ab6bda4b77e9"
