@@ -1,10 +1,10 @@
 // Chooses a puzzle from the address.
-import router
 import widgets/tooltips
 
 import ./progress
 import ./puzzles/agenda { puzzles }
-import ./puzzles/schools
+import ./puzzles/schools { SchoolKind, school }
+import ./venue { Venue, current_venue }
 import ./views/masthead { Masthead }
 import ./views/play { Play }
 import ./views/visit { VisitButton }
@@ -17,37 +17,15 @@ view Frame(children: view()) {
   </div>
 }
 
-// What an address asks for.
-type Venue = agenda(Int) | school(Int) | merger(Int)
-
-fn venue_of(school: Text?, merger: Text?, puzzle: Text?, where_left_off: Int) -> Venue? {
-  if school is some(text) { return :school(try text.to_int()) }
-  if merger is some(text) { return :merger(try text.to_int()) }
-
-  number = if puzzle is some(text) { try text.to_int() } else { where_left_off }
-  if 1 <= number <= puzzles.size { :agenda(number) } else { none }
-}
-
 view Page() at "/" in Frame {
   // This is read once, so that winning a puzzle doesn't whisk it away.
   var where_left_off = progress.first_unwon()
+  live venue = current_venue(@where_left_off)
 
-  // These aren't parameters, since one that's empty or unreadable would pass for one that's absent.
-  live venue = venue_of(
-    router.query("school"),
-    router.query("merger"),
-    router.query("puzzle"),
-    @where_left_off,
-  )
-  live current = if @venue is some(:agenda(number)) { some(number) } else { none }
-  live allows_merging =
-    @venue is some(:merger(_)) or (@current is some(number) and puzzles[number - 1].allows_merging)
-
-  <Masthead current={@current} allows_merging={@allows_merging}/>
+  <Masthead venue={@venue}/>
   match @venue {
     some(:agenda(number)) => <AgendaItem number={number} key={number}/>
-    some(:school(number)) => <School number={number} allows_merging={false} key={number}/>
-    some(:merger(number)) => <School number={number} allows_merging={true} key={number}/>
+    some(:school(kind, number)) => <School kind={kind} number={number} key={(kind, number)}/>
     none => <Missing/>
   }
 }
@@ -57,18 +35,18 @@ view AgendaItem(number: Int) {
 
   <Play puzzle={@puzzle} on.win={progress.record_win(@puzzle, value)}>
     if number < puzzles.size {
-      <a class="button primary" href="/?puzzle={number + 1}">"Next puzzle"</a>
+      <a class="button primary" href={Venue.agenda(number + 1).address()}>"Next puzzle"</a>
     } else {
-      <VisitButton allows_merging={@puzzle.allows_merging} class="primary"/>
+      <VisitButton kind={Venue.agenda(number).next_kind()} class="primary"/>
     }
   </Play>
 }
 
 // Wins at other schools aren't saved, since there's no end to them.
-view School(number: Int, allows_merging: Bool) {
-  live puzzle = schools.school(if allows_merging { :merger } else { :plain }, number)
+view School(kind: SchoolKind, number: Int) {
+  live puzzle = school(kind, number)
 
-  <Play puzzle={@puzzle}><VisitButton allows_merging={allows_merging} class="primary"/></Play>
+  <Play puzzle={@puzzle}><VisitButton kind={kind} class="primary"/></Play>
 }
 
 view AnyOtherAddress() at else in Frame { <Missing/> }
@@ -77,6 +55,6 @@ view Missing() {
   <main class="empty">
     <h2>"This gym is empty"</h2>
     <p>"There’s no puzzle at this address."</p>
-    <a class="button primary" href="/?puzzle=1">"Go to the first puzzle"</a>
+    <a class="button primary" href={Venue.agenda(1).address()}>"Go to the first puzzle"</a>
   </main>
 }

@@ -83,6 +83,7 @@ test "another school allows merging just if the puzzle before it did" {
     ("/?puzzle=10", "school"),
     ("/?school=7", "school"),
     ("/?school=7&merger=7", "school"),
+    ("/?merger=7&school=7", "school"),
     ("/?puzzle=11", "merger"),
     ("/?merger=7", "merger"),
   )
@@ -111,4 +112,10 @@ test "a merger school is the same on every visit, and starts over on a reload" {
   expect tallies(tab) == "7 11 5 7 16 Guest 0"
   tab.reload()
   expect tallies(tab) == "4 11 5 7 16 3 0" and tab.is_visible("0 made")
+}
+
+test "from an empty gym, another school is a plain one" {
+  tab = open_tab("/?merger=x")
+  tab.click("Another school")
+  expect tab.address().starts_with("/?school=")
 }

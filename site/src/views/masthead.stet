@@ -1,20 +1,22 @@
 // The top of the page, with a link to each puzzle.
 import ../progress
 import ../puzzles/agenda { puzzles }
+import ../venue { Venue }
 import ./help { HelpButton }
 import ./portrait { Portrait }
 import ./stars { Stars }
 import ./visit { VisitButton }
 
-// `allows_merging` is about the puzzle that's showing, and decides what kind of school comes next.
-pub view Masthead(current: Int?, allows_merging: Bool) {
+// `venue` is the one that's showing, or none in an empty gym.
+pub view Masthead(venue: Venue?) {
   <header>
     <h1>"Corners of the Gym"</h1>
     <nav aria-label="Puzzles">
       for i, puzzle in puzzles key i {
+        item = Venue.agenda(i + 1)
         <a
-          href="/?puzzle={i + 1}"
-          aria-current={if current == i + 1 { "page" }}
+          href={item.address()}
+          aria-current={if venue == item { "page" }}
           data-tip="{i + 1}. {puzzle.title}"
         >
           <Portrait mascot={puzzle.underdog} class="portrait"/>
@@ -24,7 +26,7 @@ pub view Masthead(current: Int?, allows_merging: Bool) {
       }
     </nav>
     <div class="extras">
-      <VisitButton allows_merging={allows_merging} class="ghost"/><HelpButton/>
+      <VisitButton kind={venue?.next_kind() else :plain} class="ghost"/><HelpButton/>
     </div>
   </header>
 }
