@@ -1,7 +1,7 @@
 // The numbered puzzles, in the order that they're played.
 import ../rules/puzzle { Puzzle }
-import ./finals
+import ./combinations
 import ./lessons
-import ./mergers
+import ./merging
 
-pub const puzzles: List<Puzzle> = lessons.puzzles + finals.puzzles + mergers.puzzles
+pub const puzzles: List<Puzzle> = lessons.puzzles + combinations.puzzles + merging.puzzles

@@ -1,5 +1,5 @@
 // These play the Newts' puzzle, whose crowds are the Bears, Newts, Sharks, Tigers and Wolves.
-import ../puzzles/mergers { newts }
+import ../puzzles/merging { newts }
 import ./counts { was_dissolved }
 import ./helpers { crowds, merge, played }
 import ./meeting { Meeting }

@@ -1,4 +1,4 @@
-import ../puzzles/mergers { newts }
+import ../puzzles/merging { newts }
 import ./helpers { merge, played }
 
 test "a mascot has a head count, is a guest, or is shut in the way that its host was" {
