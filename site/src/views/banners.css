@@ -5,18 +5,18 @@
 }
 
 .bunting { grid-area: 1 / 2; width: 100%; max-height: 56px; }
+.cord { fill: none; stroke: var(--steel); stroke-width: 1.5; }
+.flag { fill: var(--steel); }
+.flag.gold { fill: var(--gold); }
 
 .banner {
+  --card-edge: 3px;
   grid-row: 1;
   display: grid;
   grid-template: "portrait name button" auto "portrait tally button" auto / auto minmax(0, 1fr) auto;
   align-items: center;
   column-gap: 8px;
   padding: 6px 8px;
-  border-radius: 8px;
-  background: color-mix(in srgb, var(--team) 14%, white);
-  box-shadow: inset 0 0 0 3px var(--team);
-  color: var(--ink);
   transition: background 0.3s, box-shadow 0.3s;
 }
 
@@ -48,9 +48,7 @@ h3 { grid-area: name; margin: 0; font-size: 0.9rem; line-height: 1.2; }
 .partner { gap: 3px; border-color: transparent; background: none; box-shadow: none; opacity: 1; font-size: 0.72rem; line-height: 1.05; text-align: start; white-space: normal; }
 .companion { flex: none; width: 24px; height: 24px; }
 
-.shut { background: #39426b; box-shadow: none; color: #d5dbf2; }
 .shut h3 { color: inherit; }
-.shut .portrait { filter: grayscale(0.8); opacity: 0.7; }
 
 /* The browser would otherwise scroll the page to keep a wobbling banner in place. */
 .doomed { animation: wobble 0.3s ease-in-out infinite alternate; overflow-anchor: none; }

@@ -23,14 +23,15 @@ pub view Wall(game: game, plan: FloorPlan, is_top: Bool) {
 // This hangs where a wall has no middle banner.
 view Bunting() {
   <svg class="bunting" viewBox="0 0 240 50" aria-hidden="true">
-    <path d="M0 4Q120 36 240 4" fill="none" stroke="#8f9abf" stroke-width="1.5"/>
+    <path d="M0 4Q120 36 240 4" class="cord"/>
     for flag in 0..7 {
       x = 24.0 + F64(flag) * 32.0
       along = x / 240.0
       <path
+        class="flag"
+        class.gold={flag % 2 == 0}
         d="M-11 0h22l-11 24z"
         transform="translate({x} {4.0 + 64.0 * along * (1.0 - along)}) rotate({15.0 - 30.0 * along})"
-        fill={if flag % 2 == 0 { "#ffc83d" } else { "#8f9abf" }}
       />
     }
   </svg>
@@ -42,7 +43,7 @@ view Banner(game: game, mascot: Mascot, column: Int) {
   live allows_merging = game.meeting.puzzle.allows_merging
 
   <section
-    class="banner team-{mascot.name}"
+    class="banner mascot-card team-{mascot.name}"
     class.shut={@standing is :shut(_)}
     class.doomed={@is_doomed}
     class.merging={@allows_merging}

@@ -20,8 +20,8 @@ text { fill: var(--ink); font-size: 12px; text-anchor: middle; }
 .portrait { width: 26px; height: 26px; }
 
 .band, .tab { fill: none; }
-.heading text { fill: #6f6252; }
-.ruling .band { fill: #f7efe0; }
+.heading text { fill: var(--faded-ink); }
+.ruling .band { fill: var(--cream); }
 .ruling .tab { fill: var(--wall); }
 .ruling text { fill: white; font-weight: 700; }
 
@@ -39,7 +39,7 @@ text { fill: var(--ink); font-size: 12px; text-anchor: middle; }
 }
 
 .lane { pointer-events: none; }
-.away text { fill: #6f6252; font-size: 11px; }
+.away text { fill: var(--faded-ink); font-size: 11px; }
 .stop { fill: var(--ink); }
 
 .heads {

@@ -1,13 +1,15 @@
+.markings { --paint: #fffaf0; }
+
 .markings path {
   fill: none;
-  stroke: #fffaf0;
+  stroke: var(--paint);
   stroke-width: 3;
   opacity: 0.7;
 }
 
 .markings circle {
   fill: #f8e5c2;
-  stroke: #fffaf0;
+  stroke: var(--paint);
   stroke-width: 4;
 }
 
@@ -29,7 +31,7 @@
 }
 
 .mat.shut > circle {
-  fill: #6f6252;
+  fill: var(--faded-ink);
   fill-opacity: 0.12;
   stroke: #b39a73;
   stroke-dasharray: 10 10;
@@ -37,6 +39,6 @@
 
 .mat.away > circle { fill-opacity: 0; stroke-dasharray: 10 10; }
 
-.cone { stroke: var(--ink); stroke-width: 1.5; stroke-linejoin: round; }
-.bleachers { fill: #39426b; }
-.bench { fill: #8f9abf; }
+.cone { fill: #ff7a29; stroke: var(--ink); stroke-width: 1.5; stroke-linejoin: round; }
+.bleachers { fill: var(--slate); }
+.bench { fill: var(--steel); }

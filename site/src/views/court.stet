@@ -49,9 +49,9 @@ view Mat(plan: FloorPlan, mascot: Mascot, gym: Gym) {
     <circle cx={@anchor.x} cy={@anchor.y} r={mat_radius(gym.crowd(mascot), @berth)}/>
     if not @is_open {
       <g class="cone" transform="translate({@cone.svg()})">
-        <path d="M-4 -22h8l11 38h-30z" fill="#ff7a29"/>
+        <path d="M-4 -22h8l11 38h-30z"/>
         <path d="M-7.5 -9h15l2.8 10h-20.6z" fill="#fff"/>
-        <rect x="-20" y="16" width="40" height="6" rx="2" fill="#ff7a29"/>
+        <rect x="-20" y="16" width="40" height="6" rx="2"/>
       </g>
     }
   </g>

@@ -13,15 +13,12 @@
 }
 
 li {
+  --card-edge: 2px;
   display: grid;
   grid-template-rows: auto auto 1.4rem;
   place-items: center;
   margin: 0;
   padding-block: 4px 2px;
-  border-radius: 8px;
-  background: color-mix(in srgb, var(--team) 14%, white);
-  box-shadow: inset 0 0 0 2px var(--team);
-  color: var(--ink);
   font-size: min(0.8rem, 2.9vw);
   line-height: 1.15;
   text-align: center;
@@ -30,9 +27,6 @@ li {
 .portrait { width: 23px; height: 23px; }
 b { font-size: 1.15rem; font-weight: 800; }
 small { color: inherit; font-size: inherit; line-height: 0.95; }
-
-.shut { background: #39426b; box-shadow: none; color: #d5dbf2; }
-.shut .portrait { filter: grayscale(0.8); opacity: 0.7; }
 
 /* This is the width at which the papers move from beside the gym to below it. */
 @media (max-width: 1000px) {

@@ -7,7 +7,7 @@ pub view HeadCounts(game: game) {
   <ul class="head-counts" aria-label="Head counts">
     for mascot in game.meeting.puzzle.corners() {
       standing = standing_of(game.shown.counts, mascot)
-      <li class="team-{mascot.name}" class.shut={standing is :shut(_)}>
+      <li class="mascot-card team-{mascot.name}" class.shut={standing is :shut(_)}>
         <Portrait mascot={mascot} class="portrait"/>
         <span>{mascot.title}</span>
         match standing {

@@ -23,7 +23,7 @@ nav a {
   font-size: 11px;
 }
 
-nav a:hover { background: #fff3cf; }
+nav a:hover { background: var(--hover); }
 nav a[aria-current] { background: white; box-shadow: inset 0 0 0 2px var(--primary); }
 .portrait { width: 32px; height: 32px; }
 

@@ -3,7 +3,7 @@
   padding: 4px 14px 10px;
   border-radius: 16px;
   background: var(--paper);
-  box-shadow: 0 1px 3px #2b223326;
+  box-shadow: var(--paper-shadow);
 }
 
 .papers :global([role="tablist"]) { flex-wrap: wrap; row-gap: 0; }

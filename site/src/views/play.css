@@ -18,7 +18,7 @@ main {
   padding: 14px 16px;
   border-radius: 16px;
   background: var(--paper);
-  box-shadow: 0 1px 3px #2b223326;
+  box-shadow: var(--paper-shadow);
 }
 
 .brief p, .brief h2 { margin: 0; }

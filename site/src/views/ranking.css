@@ -36,6 +36,6 @@ li {
   content: "";
   position: absolute;
   width: 100%;
-  border-top: 2px solid #6f6252;
+  border-top: 2px solid var(--faded-ink);
   rotate: -45deg;
 }

@@ -1,2 +1,2 @@
 .who { display: grid; line-height: 1.1; }
-.who small { color: #8c5a68; font-size: 0.75rem; }
+.who small { color: var(--aside); font-size: 0.75rem; }
