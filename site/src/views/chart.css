@@ -2,8 +2,8 @@
 svg { flex: none; max-width: none; }
 text { fill: var(--ink); font-size: 12px; text-anchor: middle; }
 
-/* The names stay in view while the rest of the chart scrolls. */
-.names { position: sticky; left: 0; z-index: 1; flex: none; width: 100px; background: var(--paper); }
+/* The names stay in view while the rest of the chart scrolls. chart.stet gives them their width. */
+.names { position: sticky; left: 0; z-index: 1; flex: none; background: var(--paper); }
 
 .names p {
   position: absolute;

@@ -10,13 +10,21 @@ import ../screen_reader { chart_words, thread_words }
 import ./portrait { Portrait, shirt_of, team_of }
 
 const heading_height = 40.0
+const names_width = 100.0
 const margin = 14.0
 
 // If the columns would be any closer than this, the chart scrolls sideways instead.
 const least_step = 62.0
 
+// These two follow `.result` in result.css. The dialog stops growing at about this window's width.
+// Beside the chart it takes 12 pixels of the window and 50 of padding and border, and 6 are spare.
+const widest_window = 920
+const dialog_surround = 68
+
 // The width that the result's dialog leaves beside the lanes' names, in a window of this width.
-fn room_for_threads(window_width: Int) -> F64 { F64(min(window_width, 920) - 196) }
+fn room_for_threads(window_width: Int) -> F64 {
+  F64(min(window_width, widest_window) - dialog_surround) - names_width - 2.0 * margin
+}
 
 // One unit of the drawing is one pixel, so that the names stay level with their lanes.
 // `followed` is the position on the roll of a student whose thread should stand out.
@@ -35,7 +43,7 @@ pub view Chart(meeting: Meeting, followed: Int?) {
   }
 
   <div id="chart" class="chart" tabindex="0" role="group" aria-label="Chart of migrations">
-    <div class="names">
+    <div class="names" style.width="{names_width}px">
       for lane in @flow.lanes key lane.place { <LaneName lane={lane}/> }
     </div>
     <svg

@@ -1,3 +1,5 @@
+/* chart.stet spaces its columns by this width and the dialog's padding, so if either changes, mend
+   `widest_window` and `dialog_surround` there. */
 .result { width: min(57rem, 100vw - 12px); max-width: none; padding-bottom: 0; background: var(--paper); }
 
 header { display: flex; align-items: center; gap: 16px; }
