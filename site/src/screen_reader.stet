@@ -44,11 +44,12 @@ fn forecast_words(moves: [Migration]) -> Text {
 pub fn chart_words(ballot: [Mascot], counts: [Count]) -> List<Text> {
   minutes = minutes_of(counts)
   List.filled_by(counts.size, at => {
-    "{minutes[at].event} {minutes[at].effect} {head_count_words(ballot, counts[..=at])}"
+    "{minutes[at].event} {minutes[at].effect} {head_count_words(ballot, counts[at..=at])}"
   })
 }
 
-// The head counts at the last of these counts.
+// The head counts at the last of these counts. A shut mascot is left out, so the earlier ones,
+// which only say how it shut, needn't be given.
 fn head_count_words(ballot: [Mascot], counts: [Count]) -> Text {
   var parts = List<Text>()
   for mascot in ballot {
