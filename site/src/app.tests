@@ -1,7 +1,7 @@
 // The page as a whole. Its addresses are in venue.tests.
 import test_tabs { css, open_blank_tab, open_tab }
 
-import ./playing { open_puzzle, rule, tallies }
+import ./playing { announcement, open_puzzle, rule, tallies, wait_for_count }
 
 with test_tabs
 
@@ -28,6 +28,18 @@ test "every screen and dialog is drawn in light colors" {
   for part in ["h2", "p", "a", "button"] {
     expect tab.count(css(".light {part}")) == tab.count(css(part))
   }
+}
+
+test "the game that README.md plays through goes as it says" {
+  tab = open_puzzle(1)
+  expect tallies(tab) == "11 8 4 5 0"
+  expect tab.texts(css("tbody tr:nth-child(3) .ranking li")) == ["Sharks (here)", "Snails"]
+  tab.click("Close Sharks")
+  expect announcement(tab) == "You close the Sharks. Off they go: 8 to the Snails."
+  wait_for_count()
+  expect tallies(tab) == "11 Closed 12 5 0" and tab.count(css("dialog .earned")) == 3
+  tab.click("Next puzzle")
+  expect tab.is_visible("Elect the Pigeons")
 }
 
 test "reading the rules leaves the meeting as it was" {
