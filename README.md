@@ -60,8 +60,8 @@ and after each corner dissolves.
 
 ### Merging
 
-Puzzles 11 to 14 and the merger schools also allow merges and splits, and can't be won in the fewest
-rulings without a merge.
+Only puzzles 11 to 14 and the merger schools allow merges and splits. None of them can be won in the
+fewest rulings without a merge.
 
 10. A merge moves one open corner, the *guest*, in with a strictly bigger one, the *host*. Neither may
     already be in a pair, though several pairs may stand at once. The principal's pick may be a host
@@ -133,10 +133,10 @@ list and friend, and a clique always stands together. No later count changes a s
 corner that isn't on the ballot. The head counts add up to the number of students, and the dissolving
 always ends.
 
-**Rulings.** A ruling is taken exactly when rules 5, 6, 10 and 12 allow it, and a merge only in a puzzle
-that allows merging. It makes its one change and no other, and one that's refused changes nothing. A
-merge moves the guest's whole crowd and nobody else, and dissolves nothing. No corner ever holds more
-than two mascots, and a guest shuts with its host.
+**Rulings.** A ruling is taken exactly when rules 5, 6, 10 and 12 allow it, its corner is on the ballot,
+and, if it's a merge, the puzzle allows merging. It makes its one change and no other, and one that's
+refused changes nothing. A merge moves the guest's whole crowd and nobody else, and dissolves nothing.
+No corner ever holds more than two mascots, and a guest shuts with its host.
 
 **Runs and Undo.** Each press in a run changes the gym just as it would outside a run, and leaves every
 earlier ruling of another kind alone. Rule 8's count is proved for a ruling outside a run, and for any

@@ -64,6 +64,7 @@ fn Meeting.change_minimum(edit self, minimum: Minimum) {
       (old @rounds)[i].sets_minimum() and (old @rounds)[i].would_still_dissolve_at(minimum)
     }
 
+    // Going straight from here would still pass through the gym as it stood.
     invariant passes_through(@gym(), minimum, stood)
 
     proof a_step_can_be_skipped(
